@@ -1,0 +1,63 @@
+// Quorum formulas, and what it means for a set of servers to satisfy one.
+
+// A server's position in the cluster, counted from 0.
+pub type Server = Size
+
+// "All", "any" and "a majority" are each `at_least` with a particular count.
+pub type Formula = server(Server) | at_least(Int, List<Formula>)
+
+// The meaning of a formula. Every claim about quorums is stated in terms of this.
+pub spec fn satisfies(servers: Set<Server>, formula: Formula) -> Bool {
+  match formula {
+    :server(server) => servers.has(server)
+    :at_least(needed, parts) => parts.count(part => satisfies(servers, part)) >= needed
+  }
+}
+
+pub spec fn is_subset(some_servers: Set<Server>, more_servers: Set<Server>) -> Bool {
+  every server in some_servers { more_servers.has(server) }
+}
+
+pub fn all_of(take parts: List<Formula>) -> Formula { :at_least(parts.size, parts) }
+
+pub fn any_of(take parts: List<Formula>) -> Formula { :at_least(1, parts) }
+
+pub fn majority_of(take parts: List<Formula>) -> Formula { :at_least(parts.size / 2 + 1, parts) }
+
+pub fn Formula.is_met_by(self, servers: Set<Server>) -> Bool {
+  claim result == satisfies(servers, self)
+
+  match self {
+    :server(server) => servers.has(server)
+    :at_least(needed, parts) => parts.count(part => part.is_met_by(servers)) >= needed
+  }
+}
+
+// Adding servers to a quorum leaves it a quorum.
+pub proof fn more_servers_still_satisfy(fewer: Set<Server>, more: Set<Server>, formula: Formula) {
+  require is_subset(fewer, more)
+  claim if satisfies(fewer, formula) { satisfies(more, formula) }
+
+  if formula is :at_least(_, parts) {
+    prove every part in parts {
+      if satisfies(fewer, part) { satisfies(more, part) }
+    } by {
+      more_servers_still_satisfy(fewer, more, part)
+    }
+  }
+}
+
+// Leaves out each server that the quorum can do without, trying them in the order of `drop_first`.
+pub fn Formula.trim(self, quorum: Set<Server>, drop_first: [Server]) -> Set<Server> {
+  claim is_subset(result, quorum)
+  claim if satisfies(quorum, self) { satisfies(result, self) }
+
+  var kept = quorum
+  for server in drop_first {
+    var fewer = kept
+    _ = fewer.swap_remove(server)
+    if @is_met_by(fewer) { kept = fewer }
+  }
+
+  kept
+}

@@ -1,0 +1,38 @@
+// Formulas that several modules' tests share. Most are for nine servers in three rows of three.
+import random
+import ./formula { Formula, Server, all_of, any_of, majority_of }
+
+pub fn servers(numbers: [Server]) -> List<Formula> { numbers.map(n => Formula.server(n)) }
+
+pub fn first_servers(count: Size) -> List<Formula> { List.filled_by(count, n => Formula.server(n)) }
+
+pub fn row(n: Size) -> List<Formula> { servers([3 * n, 3 * n + 1, 3 * n + 2]) }
+
+pub fn column(n: Size) -> List<Formula> { servers([n, n + 3, n + 6]) }
+
+pub fn any_row() -> Formula { any_of(List.filled_by(3, n => all_of(row(n)))) }
+
+pub fn any_column() -> Formula { any_of(List.filled_by(3, n => all_of(column(n)))) }
+
+pub fn majority_of_majorities() -> Formula {
+  majority_of(List.filled_by(3, n => majority_of(row(n))))
+}
+
+// The servers whose bits are set.
+pub fn set_of_bits(bits: Int) -> Set<Server> {
+  var set = Set<Server>()
+  for server in 0..16 {
+    if (bits >> server) & 1 == 1 { set.add(server) }
+  }
+
+  set
+}
+
+// A formula over the first `size` servers, which may name a server many times.
+pub fn random_formula(edit rng: random.Rng, size: Size, depth: Int) -> Formula {
+  if depth == 0 or rng.chance(0.15) { return :server(rng.below(size)) }
+  count = rng.between(1, 4)
+  var parts = List<Formula>()
+  for _ in 0..count { parts.push(random_formula(edit rng, size, depth - 1)) }
+  :at_least(1 + rng.below(count), parts)
+}
