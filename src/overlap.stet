@@ -1,0 +1,197 @@
+// Decides whether every election quorum shares a server with every write quorum.
+//
+// The search gives one server at a time to the election or to the write, and simplifies both
+// formulas. Many choices leave the same pair of formulas, which is then searched only once. So
+// majorities and nested majorities take polynomial time, though no method is fast for every
+// formula.
+import ./formula { Formula, Server, satisfies }
+
+// A pair of formulas that's safe to run Paxos on. Only `check` makes one.
+pub type Quorums { pub readonly election: Formula, pub readonly write: Formula }
+  claim always_overlap(@election, @write)
+
+// An election quorum and a write quorum with no server in common.
+pub data Split { election: Set<Server>, write: Set<Server> }
+
+pub spec fn share_a_server(first: Set<Server>, second: Set<Server>) -> Bool {
+  any server in first { second.has(server) }
+}
+
+pub spec fn always_overlap(election: Formula, write: Formula) -> Bool {
+  every voters: Set<Server> {
+    every writers: Set<Server> {
+      if satisfies(voters, election) and satisfies(writers, write) {
+        share_a_server(voters, writers)
+      }
+    }
+  }
+}
+
+pub spec fn is_split_of(split: Split, election: Formula, write: Formula) -> Bool {
+  satisfies(split.election, election)
+    and satisfies(split.write, write)
+    and not share_a_server(split.election, split.write)
+}
+
+// Fails with an example that has no server to spare, if the formulas don't always overlap.
+pub fn check(election: Formula, write: Formula) -> Quorums {
+  claim succeeds == always_overlap(election, write)
+  claim if succeeds { result.election == election and result.write == write }
+  claim if fails Split(split) { is_split_of(split, election, write) }
+
+  var overlapping = Set<(Formula, Formula)>()
+  split = find_split(election, write, edit overlapping) else return Quorums { election, write }
+  fail Split {
+    election: election.trim(split.election, split.election.keys()),
+    write: write.trim(split.write, split.write.keys()),
+  }
+}
+
+spec fn all_overlap(pairs: Set<(Formula, Formula)>) -> Bool {
+  every pair in pairs { always_overlap(pair.0, pair.1) }
+}
+
+// `overlapping` remembers the pairs that have been searched in vain.
+fn find_split(
+  election: Formula,
+  write: Formula,
+  edit overlapping: Set<(Formula, Formula)>,
+) -> Split? {
+  proved require all_overlap(overlapping)
+  claim all_overlap(overlapping)
+  claim if result is some(split) { is_split_of(split, election, write) }
+  claim if result is none { always_overlap(election, write) }
+
+  if is_impossible(election) or is_impossible(write) { return none }
+  if overlapping.has((election, write)) { return none }
+
+  server = first_server(election) else first_server(write) else {
+    nobody = Set<Server>()
+    is_split = election.is_met_by(nobody) and write.is_met_by(nobody)
+    return if is_split { Split { election: nobody, write: nobody } } else { none }
+  }
+
+  if find_split(with_server(election, server), without_server(write, server), edit overlapping)
+      is some(found) {
+    var split = found
+    split.election.add(server)
+    split.write.swap_remove(server)
+    return split
+  }
+
+  if find_split(without_server(election, server), with_server(write, server), edit overlapping)
+      is some(found) {
+    var split = found
+    split.election.swap_remove(server)
+    split.write.add(server)
+    return split
+  }
+
+  overlapping.add((election, write))
+  none
+}
+
+fn with_server(formula: Formula, server: Server) -> Formula { given(formula, server, true) }
+fn without_server(formula: Formula, server: Server) -> Formula { given(formula, server, false) }
+
+// What's left of a formula once it's known whether `server` takes part.
+fn given(formula: Formula, server: Server, takes_part: Bool) -> Formula {
+  // No quorum is lost, unless it had a server that doesn't take part.
+  claim every servers: Set<Server> {
+    if satisfies(servers, formula) and (takes_part or not servers.has(server)) {
+      satisfies(servers, result)
+    }
+  }
+
+  // A quorum of what's left is a quorum of the whole, once `server` is put in or taken out.
+  claim every rest: Set<Server> {
+    every whole: Set<Server> {
+      if satisfies(rest, result) and completes(whole, rest, server, takes_part) {
+        satisfies(whole, formula)
+      }
+    }
+  }
+
+  match formula {
+    :server(named) => if named == server { constant(takes_part) } else { formula }
+    :at_least(needed, parts) => {
+      left = parts.map(part => given(part, server, takes_part))
+      prove every rest: Set<Server> {
+        every whole: Set<Server> {
+          if completes(whole, rest, server, takes_part) {
+            left.count(part => satisfies(rest, part)) <= parts.count(part => satisfies(whole, part))
+          }
+        }
+      } by {
+        count_in_step(left, rest, parts, whole)
+      }
+
+      simplified(needed, left)
+    }
+  }
+}
+
+proof fn count_in_step(
+  parts: [Formula],
+  servers: Set<Server>,
+  others: [Formula],
+  other_servers: Set<Server>,
+) {
+  require parts.size == others.size
+  require every i in 0..parts.size {
+    if satisfies(servers, parts[i]) { satisfies(other_servers, others[i]) }
+  }
+
+  claim parts.count(part => satisfies(servers, part))
+    <= others.count(part => satisfies(other_servers, part))
+
+  if parts.size > 0 {
+    count_in_step(parts[1..], servers, others[1..], other_servers)
+  }
+}
+
+spec fn completes(whole: Set<Server>, rest: Set<Server>, server: Server, takes_part: Bool) -> Bool {
+  whole.has(server) == takes_part and every other in rest { other == server or whole.has(other) }
+}
+
+// `at_least(needed, parts)`, without the parts whose outcome is already settled.
+fn simplified(needed: Int, take parts: List<Formula>) -> Formula {
+  claim every servers: Set<Server> {
+    satisfies(servers, result) == (parts.count(part => satisfies(servers, part)) >= needed)
+  }
+
+  certain = parts.count(part => is_certain(part))
+  open = parts.filter(part => not is_certain(part) and not is_impossible(part))
+  if needed <= certain { return constant(true) }
+  if needed - certain > open.size { return constant(false) }
+  :at_least(needed - certain, open)
+}
+
+fn constant(is_met: Bool) -> Formula {
+  :at_least(if is_met { 0 } else { 1 }, [])
+}
+
+fn is_certain(formula: Formula) -> Bool { formula is :at_least(needed, _) and needed <= 0 }
+
+fn is_impossible(formula: Formula) -> Bool {
+  formula is :at_least(needed, parts) and needed > parts.size
+}
+
+fn first_server(formula: Formula) -> Server? {
+  claim if result is none {
+    every first: Set<Server> {
+      every second: Set<Server> { satisfies(first, formula) == satisfies(second, formula) }
+    }
+  }
+
+  match formula {
+    :server(server) => server
+    :at_least(_, parts) => {
+      for part in parts {
+        if first_server(part) is some(server) { return server }
+      }
+
+      none
+    }
+  }
+}
