@@ -36,3 +36,17 @@ pub fn random_formula(edit rng: random.Rng, size: Size, depth: Int) -> Formula {
   for _ in 0..count { parts.push(random_formula(edit rng, size, depth - 1)) }
   :at_least(1 + rng.below(count), parts)
 }
+
+// The start of a cluster file, which lacks only its formulas.
+pub const three_rooms = """
+  room east = e1, e2, e3
+  room west = w1, w2, w3
+  room annex = a1, a2, a3
+  round_trip east east = 400us
+  round_trip west west = 400us
+  round_trip annex annex = 400us
+  round_trip east west = 4ms
+  round_trip east annex = 20ms
+  round_trip west annex = 24ms
+
+  """
