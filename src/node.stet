@@ -1,0 +1,196 @@
+// The rules that each server follows. A node has no clock or network of its own: it's told the
+// time, and leaves what it wants to send in its outbox.
+import ./command_log { CommandLog }
+import ./contacts { Canvass, Peers }
+import ./formula { Server }
+import ./overlap { Quorums }
+import ./paxos {
+  Acceptance, Acceptor, Ballot, Entry, Learner, Prepare, Promise, Proposal, Proposer, Slot,
+  no_ballot,
+}
+
+pub type Message =
+  | prepare(Prepare)
+  | promise(Promise)
+  | propose(Proposal)
+  | accepted(Acceptance)
+  | outbid(Ballot)  // refuses a request, since the sender knows of this higher ballot
+
+pub data Envelope { from: Server, to: Server, message: Message }
+
+type Role = following | electing(Election) | leading(Leadership)
+
+type Election { prepare: Prepare, canvass: Canvass }
+
+type Leadership {
+  next_slot: Slot,
+  writes: Map<Slot, Write> = Map(),
+
+  // No write's deadline is earlier than this.
+  next_retry: Duration? = none,
+}
+
+type Write { proposal: Proposal, canvass: Canvass }
+
+pub type Node {
+  id: Server,
+  quorums: Quorums,
+  acceptor: Acceptor,
+  proposer: Proposer,
+  learner: Learner,
+  pub readonly log: CommandLog = CommandLog(),
+  peers: Peers,
+  role: Role = :following,
+  highest_ballot: Ballot = no_ballot,
+  outbox: Outbox,
+}
+
+type Outbox { from: Server, envelopes: List<Envelope> = [] }
+
+fn Outbox.send(edit self, to: Server, take message: Message) {
+  @envelopes.push(Envelope { from: @from, to, message })
+}
+
+fn Outbox.ask(edit self, canvass: Canvass, message: Message) {
+  for server in canvass.awaited.keys().sorted() { @send(server, message) }
+}
+
+// `round_trips` has the time from this server to each one and back.
+pub fn Node.new(id: Server, quorums: Quorums, round_trips: [Duration]) -> Node {
+  Node {
+    id,
+    quorums,
+    acceptor: Acceptor(id),
+    proposer: Proposer(id, quorums.election),
+    learner: Learner(quorums.write),
+    peers: Peers(round_trips),
+    outbox: Outbox { from: id },
+  }
+}
+
+pub fn Node.is_leading(self) -> Bool { @role is :leading(_) }
+
+pub fn Node.take_outbox(edit self) -> List<Envelope> { replace(edit @outbox.envelopes, []) }
+
+// Asks an election quorum to make this server the leader.
+pub fn Node.campaign(edit self, now: Duration) {
+  prepare = @proposer.campaign(@highest_ballot, @log.next_slot)
+  @highest_ballot = prepare.ballot
+  canvass = @peers.canvass(@quorums.election, now)
+  @outbox.ask(canvass, :prepare(prepare))
+  @role = :electing(Election { prepare, canvass })
+}
+
+// Only a leader takes commands. A client has to offer its command again to each new leader.
+pub fn Node.submit(edit self, command: Int, now: Duration) {
+  if @log.has(command) { return }
+  :leading(leadership) = edit @role else return
+  slot = leadership.next_slot
+  leadership.next_slot += 1
+  @write(slot, :command(command), now)
+}
+
+pub fn Node.receive(edit self, from: Server, message: Message, now: Duration) {
+  @peers.heard_from(from)
+  match message {
+    :prepare(prepare) => {
+      @note_ballot(prepare.ballot)
+      promise = @acceptor.promise(prepare) else return @refuse(from)
+      @outbox.send(from, :promise(promise))
+    }
+    :propose(proposal) => {
+      @note_ballot(proposal.ballot)
+      acceptance = @acceptor.accept(proposal) else return @refuse(from)
+      @outbox.send(from, :accepted(acceptance))
+    }
+    :promise(promise) => @count_promise(promise, now)
+    :accepted(acceptance) => @count_acceptance(acceptance)
+    :outbid(ballot) => @note_ballot(ballot)
+  }
+}
+
+// When `tick` next has to be called.
+pub fn Node.deadline(self) -> Duration? {
+  match @role {
+    :following => none
+    :electing(election) => election.canvass.deadline
+    :leading(leadership) => leadership.next_retry
+  }
+}
+
+// Does whatever is due.
+pub fn Node.tick(edit self, now: Duration) {
+  match edit @role {
+    :following => {}
+    :electing(election) => if now >= election.canvass.deadline {
+      @peers.widen(edit election.canvass, @quorums.election, now)
+      @outbox.ask(election.canvass, :prepare(election.prepare))
+    }
+    :leading(leadership) => {
+      for _, edit write in leadership.writes {
+        if now < write.canvass.deadline { continue }
+        @peers.widen(edit write.canvass, @quorums.write, now)
+        @outbox.ask(write.canvass, :propose(write.proposal))
+      }
+
+      leadership.next_retry = leadership.writes.map((_, write) => write.canvass.deadline).min()
+    }
+  }
+}
+
+fn Node.refuse(edit self, server: Server) { @outbox.send(server, :outbid(@highest_ballot)) }
+
+fn Node.note_ballot(edit self, ballot: Ballot) {
+  if ballot <= @highest_ballot { return }
+  @highest_ballot = ballot
+  @follow()
+}
+
+fn Node.follow(edit self) {
+  @role = :following
+  @proposer.resign()
+  @learner.forget_tallies()
+}
+
+fn Node.count_promise(edit self, promise: Promise, now: Duration) {
+  :electing(election) = edit @role else return
+  if promise.prepare != election.prepare { return }
+  election.canvass.note_reply(promise.from)
+  @proposer.count(promise)
+  if @proposer.phase == :elected { @lead(now) }
+}
+
+// Finishes each slot that an earlier leader may have started.
+fn Node.lead(edit self, now: Duration) {
+  first_slot = @proposer.first_slot
+  next_slot = if @proposer.latest.keys().max() is some(last) { last + 1 } else { first_slot }
+  @role = :leading(Leadership { next_slot })
+  for slot in first_slot..next_slot {
+    if not @learner.decided.has(slot) { @write(slot, :no_op, now) }
+  }
+}
+
+fn Node.write(edit self, slot: Slot, entry: Entry, now: Duration) {
+  :leading(leadership) = edit @role else panic("only a leader writes")
+  proposal = @proposer.propose(slot, entry) else panic("a leader is elected for its slots")
+  canvass = @peers.canvass(@quorums.write, now)
+  @outbox.ask(canvass, :propose(proposal))
+  leadership.next_retry = min(leadership.next_retry else canvass.deadline, canvass.deadline)
+  leadership.writes[slot] = Write { proposal, canvass }
+}
+
+fn Node.count_acceptance(edit self, acceptance: Acceptance) {
+  :leading(leadership) = edit @role else return
+  slot = acceptance.proposal.slot
+  edit write = leadership.writes.get(slot) else return
+  if acceptance.proposal != write.proposal { return }
+  write.canvass.note_reply(acceptance.from)
+  @learner.count(acceptance)
+  if @learner.decided.has(slot) { @finish(slot) }
+}
+
+// Stops writing to a slot that's been decided, and commits all that has no gap before it.
+fn Node.finish(edit self, slot: Slot) {
+  if edit @role is :leading(leadership) { _ = leadership.writes.swap_remove(slot) }
+  while @learner.decided.get(@log.next_slot) is some(proposal) { @log.apply(proposal.entry) }
+}

@@ -1,0 +1,109 @@
+import ./overlap
+import ./shapes { any_column, any_row }
+
+// Nine nodes on a grid, whose messages the test delivers by hand. Each row is a room.
+type Bench { nodes: List<Node>, mail: List<Envelope> = [], now: Duration = 0s }
+
+fn Bench.new() -> Bench {
+  quorums = overlap.check(any_column(), any_row())
+  Bench {
+    nodes: List.filled_by(9, id => {
+      Node(id, quorums, List.filled_by(9, to => 1ms * (to - id).abs()))
+    }),
+  }
+}
+
+fn Bench.collect(edit self) {
+  for edit node in @nodes { @mail.append(node.take_outbox()) }
+}
+
+fn Bench.recipients(edit self) -> List<Server> {
+  @collect()
+  @mail.map(envelope => envelope.to)
+}
+
+// Delivers each message twice until none is left, and loses those for the servers in `deaf`.
+fn Bench.settle(edit self, deaf: [Server] = []) {
+  while not @recipients().is_empty() {
+    envelope = @mail.remove(0)
+    if deaf.has(envelope.to) { continue }
+    for _ in 0..2 {
+      @nodes[envelope.to].receive(envelope.from, envelope.message, @now)
+    }
+  }
+}
+
+fn Bench.wake(edit self, server: Server) {
+  @now = @nodes[server].deadline() else panic("nothing is due")
+  @nodes[server].tick(@now)
+}
+
+fn Bench.elect(edit self, server: Server) {
+  @nodes[server].campaign(@now)
+  @settle()
+}
+
+test "only the quickest quorum is contacted, for the election and for a write" {
+  var bench = Bench()
+  bench.nodes[0].campaign(0s)
+  expect bench.recipients() == [0, 3, 6]
+  bench.settle()
+
+  bench.nodes[0].submit(7, 0s)
+  expect bench.recipients() == [0, 1, 2]
+  bench.settle()
+  expect bench.nodes[0].log.commands == [7]
+}
+
+test "an election widens when a promise goes missing" {
+  var bench = Bench()
+  bench.nodes[0].campaign(0s)
+  bench.settle(deaf: [3])
+  expect not bench.nodes[0].is_leading()
+
+  bench.wake(0)
+  expect bench.recipients() == [1, 3, 4, 7]
+  bench.settle(deaf: [3])
+  expect bench.nodes[0].is_leading()
+}
+
+test "a write widens when a reply goes missing, and repeated replies don't make up for it" {
+  var bench = Bench()
+  bench.elect(0)
+  bench.nodes[0].submit(7, 0s)
+  bench.settle(deaf: [2])
+  expect bench.nodes[0].log.commands == []
+
+  bench.wake(0)
+  expect bench.recipients() == [2, 3, 4, 5]
+  bench.settle(deaf: [2])
+  expect bench.nodes[0].log.commands == [7]
+}
+
+test "a new leader keeps what was written, and fills the gaps" {
+  var bench = Bench()
+  bench.elect(0)
+  bench.nodes[0].submit(1, 0s)
+  bench.settle()
+  bench.nodes[0].submit(2, 0s)
+  bench.settle(deaf: [0, 1, 2])
+  bench.nodes[0].submit(3, 0s)
+  bench.settle()
+  expect bench.nodes[0].log.commands == [1]
+
+  bench.elect(8)
+  bench.nodes[8].submit(2, 0s)
+  bench.settle()
+  expect bench.nodes[8].log.commands == [1, 3, 2]
+}
+
+test "a leader that's been replaced commits nothing more, and steps down" {
+  var bench = Bench()
+  bench.elect(0)
+  bench.elect(8)
+  expect bench.nodes[0].is_leading()
+
+  bench.nodes[0].submit(7, 0s)
+  bench.settle()
+  expect bench.nodes[0].log.commands == [] and not bench.nodes[0].is_leading()
+}
