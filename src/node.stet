@@ -5,8 +5,8 @@ import ./contacts { Canvass, Peers }
 import ./formula { Server }
 import ./overlap { Quorums }
 import ./paxos {
-  Acceptance, Acceptor, Ballot, Entry, Learner, Prepare, Promise, Proposal, Proposer, Slot,
-  no_ballot,
+  Acceptance, Acceptor, Ballot, Decision, Entry, Learner, Prepare, Promise, Proposal, Proposer,
+  Slot, no_ballot,
 }
 
 pub type Message =
@@ -15,6 +15,9 @@ pub type Message =
   | propose(Proposal)
   | accepted(Acceptance)
   | outbid(Ballot)  // refuses a request, since the sender knows of this higher ballot
+  | heartbeat(Ballot)
+  | alive(next_slot: Slot)  // answers a heartbeat, and says how far the sender's log goes
+  | decisions(List<Decision>)
 
 pub data Envelope { from: Server, to: Server, message: Message }
 
@@ -24,6 +27,7 @@ type Election { prepare: Prepare, canvass: Canvass }
 
 type Leadership {
   next_slot: Slot,
+  next_heartbeat: Duration,
   writes: Map<Slot, Write> = Map(),
 
   // No write's deadline is earlier than this.
@@ -34,7 +38,9 @@ type Write { proposal: Proposal, canvass: Canvass }
 
 pub type Node {
   id: Server,
+  size: Size,
   quorums: Quorums,
+  heartbeat_period: Duration,
   acceptor: Acceptor,
   proposer: Proposer,
   learner: Learner,
@@ -56,10 +62,17 @@ fn Outbox.ask(edit self, canvass: Canvass, message: Message) {
 }
 
 // `round_trips` has the time from this server to each one and back.
-pub fn Node.new(id: Server, quorums: Quorums, round_trips: [Duration]) -> Node {
+pub fn Node.new(
+  id: Server,
+  quorums: Quorums,
+  round_trips: [Duration],
+  heartbeat_period: Duration,
+) -> Node {
   Node {
     id,
+    size: round_trips.size,
     quorums,
+    heartbeat_period,
     acceptor: Acceptor(id),
     proposer: Proposer(id, quorums.election),
     learner: Learner(quorums.write),
@@ -106,6 +119,16 @@ pub fn Node.receive(edit self, from: Server, message: Message, now: Duration) {
     :promise(promise) => @count_promise(promise, now)
     :accepted(acceptance) => @count_acceptance(acceptance)
     :outbid(ballot) => @note_ballot(ballot)
+    :heartbeat(ballot) => {
+      @note_ballot(ballot)
+      if ballot < @highest_ballot { return @refuse(from) }
+      @outbox.send(from, :alive(@log.next_slot))
+    }
+    :alive(next_slot) => @send_decisions(from, next_slot)
+    :decisions(decisions) => for decision in decisions {
+      @learner.adopt(decision)
+      @finish(decision.proposal.slot)
+    }
   }
 }
 
@@ -114,7 +137,8 @@ pub fn Node.deadline(self) -> Duration? {
   match @role {
     :following => none
     :electing(election) => election.canvass.deadline
-    :leading(leadership) => leadership.next_retry
+    :leading(leadership) =>
+      min(leadership.next_heartbeat, leadership.next_retry else leadership.next_heartbeat)
   }
 }
 
@@ -127,6 +151,13 @@ pub fn Node.tick(edit self, now: Duration) {
       @outbox.ask(election.canvass, :prepare(election.prepare))
     }
     :leading(leadership) => {
+      if now >= leadership.next_heartbeat {
+        leadership.next_heartbeat = now + @heartbeat_period
+        for server in 0..@size {
+          if server != @id { @outbox.send(server, :heartbeat(@proposer.ballot)) }
+        }
+      }
+
       for _, edit write in leadership.writes {
         if now < write.canvass.deadline { continue }
         @peers.widen(edit write.canvass, @quorums.write, now)
@@ -164,7 +195,7 @@ fn Node.count_promise(edit self, promise: Promise, now: Duration) {
 fn Node.lead(edit self, now: Duration) {
   first_slot = @proposer.first_slot
   next_slot = if @proposer.latest.keys().max() is some(last) { last + 1 } else { first_slot }
-  @role = :leading(Leadership { next_slot })
+  @role = :leading(Leadership { next_slot, next_heartbeat: now })
   for slot in first_slot..next_slot {
     if not @learner.decided.has(slot) { @write(slot, :no_op, now) }
   }
@@ -187,6 +218,15 @@ fn Node.count_acceptance(edit self, acceptance: Acceptance) {
   write.canvass.note_reply(acceptance.from)
   @learner.count(acceptance)
   if @learner.decided.has(slot) { @finish(slot) }
+}
+
+fn Node.send_decisions(edit self, to: Server, first_slot: Slot) {
+  var decisions = List<Decision>()
+  for slot in first_slot..@log.next_slot {
+    decisions.push(@learner.announce(slot) else panic("each slot in the log is decided"))
+  }
+
+  if not decisions.is_empty() { @outbox.send(to, :decisions(decisions)) }
 }
 
 // Stops writing to a slot that's been decided, and commits all that has no gap before it.

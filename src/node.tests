@@ -8,7 +8,7 @@ fn Bench.new() -> Bench {
   quorums = overlap.check(any_column(), any_row())
   Bench {
     nodes: List.filled_by(9, id => {
-      Node(id, quorums, List.filled_by(9, to => 1ms * (to - id).abs()))
+      Node(id, quorums, List.filled_by(9, to => 1ms * (to - id).abs()), heartbeat_period: 50ms)
     }),
   }
 }
@@ -38,9 +38,11 @@ fn Bench.wake(edit self, server: Server) {
   @nodes[server].tick(@now)
 }
 
-fn Bench.elect(edit self, server: Server) {
+fn Bench.elect(edit self, server: Server, deaf: [Server] = []) {
   @nodes[server].campaign(@now)
-  @settle()
+  @settle(deaf)
+  @wake(server)  // It sends its first heartbeats.
+  @settle(deaf)
 }
 
 test "only the quickest quorum is contacted, for the election and for a write" {
@@ -100,10 +102,24 @@ test "a new leader keeps what was written, and fills the gaps" {
 test "a leader that's been replaced commits nothing more, and steps down" {
   var bench = Bench()
   bench.elect(0)
-  bench.elect(8)
+  bench.elect(8, deaf: [0])
   expect bench.nodes[0].is_leading()
 
   bench.nodes[0].submit(7, 0s)
   bench.settle()
   expect bench.nodes[0].log.commands == [] and not bench.nodes[0].is_leading()
+}
+
+test "heartbeats bring every log up to date, and depose an old leader" {
+  var bench = Bench()
+  bench.elect(0)
+  bench.elect(8, deaf: [0])
+  for command in [1, 2] { bench.nodes[8].submit(command, bench.now) }
+  bench.settle()
+  expect bench.nodes[0].is_leading() and bench.nodes[0].log.commands == []
+
+  while bench.now < 50ms { bench.wake(8) }
+  bench.settle()
+  expect not bench.nodes[0].is_leading()
+  for node in bench.nodes { expect node.log.commands == [1, 2] }
 }
