@@ -1,5 +1,6 @@
 // The rules that each server follows. A node has no clock or network of its own: it's told the
 // time, and leaves what it wants to send in its outbox.
+import random
 import ./command_log { CommandLog }
 import ./contacts { Canvass, Peers }
 import ./formula { Server }
@@ -9,7 +10,14 @@ import ./paxos {
   Slot, no_ballot,
 }
 
+// These count heartbeat periods. A server that hasn't heard from a leader for the first will
+// support another's poll, and after a random time from one to two of the second, it starts its own.
+const beats_before_doubt = 3
+const beats_before_poll = 5
+
 pub type Message =
+  | poll(started_at: Duration)  // asks whether the receiver has lost its leader too
+  | support(started_at: Duration)
   | prepare(Prepare)
   | promise(Promise)
   | propose(Proposal)
@@ -21,7 +29,11 @@ pub type Message =
 
 pub data Envelope { from: Server, to: Server, message: Message }
 
-type Role = following | electing(Election) | leading(Leadership)
+type Role = following | polling(Poll) | electing(Election) | leading(Leadership)
+
+// A server campaigns only once an election quorum agrees that the leader is gone. Otherwise it
+// could depose a leader that can still write, at a time when no new one can be elected.
+type Poll { started_at: Duration, supporters: Set<Server> = Set(), canvass: Canvass }
 
 type Election { prepare: Prepare, canvass: Canvass }
 
@@ -48,7 +60,10 @@ pub type Node {
   peers: Peers,
   role: Role = :following,
   highest_ballot: Ballot = no_ballot,
+  leader_heard_at: Duration? = none,
+  election_deadline: Duration = 0s,
   outbox: Outbox,
+  rng: random.Rng,
 }
 
 type Outbox { from: Server, envelopes: List<Envelope> = [] }
@@ -67,8 +82,9 @@ pub fn Node.new(
   quorums: Quorums,
   round_trips: [Duration],
   heartbeat_period: Duration,
+  seed: u64,
 ) -> Node {
-  Node {
+  var node = Node {
     id,
     size: round_trips.size,
     quorums,
@@ -78,7 +94,19 @@ pub fn Node.new(
     learner: Learner(quorums.write),
     peers: Peers(round_trips),
     outbox: Outbox { from: id },
+    rng: random.stream(seed, id),
   }
+
+  node.restart(0s)
+  node
+}
+
+// Forgets all that isn't on disk, which holds the acceptor, its own last ballot and the decisions.
+pub fn Node.restart(edit self, now: Duration) {
+  @follow(now)
+  @highest_ballot = max(@acceptor.promised, @proposer.ballot)
+  @leader_heard_at = none
+  @peers.forget_silence()
 }
 
 pub fn Node.is_leading(self) -> Bool { @role is :leading(_) }
@@ -106,21 +134,23 @@ pub fn Node.submit(edit self, command: Int, now: Duration) {
 pub fn Node.receive(edit self, from: Server, message: Message, now: Duration) {
   @peers.heard_from(from)
   match message {
+    :poll(started_at) => if @has_lost_leader(now) { @outbox.send(from, :support(started_at)) }
+    :support(started_at) => @count_support(from, started_at, now)
     :prepare(prepare) => {
-      @note_ballot(prepare.ballot)
+      @note_leader(prepare.ballot, now)
       promise = @acceptor.promise(prepare) else return @refuse(from)
       @outbox.send(from, :promise(promise))
     }
     :propose(proposal) => {
-      @note_ballot(proposal.ballot)
+      @note_leader(proposal.ballot, now)
       acceptance = @acceptor.accept(proposal) else return @refuse(from)
       @outbox.send(from, :accepted(acceptance))
     }
     :promise(promise) => @count_promise(promise, now)
     :accepted(acceptance) => @count_acceptance(acceptance)
-    :outbid(ballot) => @note_ballot(ballot)
+    :outbid(ballot) => @note_ballot(ballot, now)
     :heartbeat(ballot) => {
-      @note_ballot(ballot)
+      @note_leader(ballot, now)
       if ballot < @highest_ballot { return @refuse(from) }
       @outbox.send(from, :alive(@log.next_slot))
     }
@@ -133,9 +163,10 @@ pub fn Node.receive(edit self, from: Server, message: Message, now: Duration) {
 }
 
 // When `tick` next has to be called.
-pub fn Node.deadline(self) -> Duration? {
+pub fn Node.deadline(self) -> Duration {
   match @role {
-    :following => none
+    :following => @election_deadline
+    :polling(poll) => min(poll.canvass.deadline, @election_deadline)
     :electing(election) => election.canvass.deadline
     :leading(leadership) =>
       min(leadership.next_heartbeat, leadership.next_retry else leadership.next_heartbeat)
@@ -144,8 +175,13 @@ pub fn Node.deadline(self) -> Duration? {
 
 // Does whatever is due.
 pub fn Node.tick(edit self, now: Duration) {
+  if @role is :following | :polling(_) and now >= @election_deadline { @start_poll(now) }
   match edit @role {
     :following => {}
+    :polling(poll) => if now >= poll.canvass.deadline {
+      @peers.widen(edit poll.canvass, @quorums.election, now)
+      @outbox.ask(poll.canvass, :poll(poll.started_at))
+    }
     :electing(election) => if now >= election.canvass.deadline {
       @peers.widen(edit election.canvass, @quorums.election, now)
       @outbox.ask(election.canvass, :prepare(election.prepare))
@@ -171,16 +207,54 @@ pub fn Node.tick(edit self, now: Duration) {
 
 fn Node.refuse(edit self, server: Server) { @outbox.send(server, :outbid(@highest_ballot)) }
 
-fn Node.note_ballot(edit self, ballot: Ballot) {
+fn Node.note_ballot(edit self, ballot: Ballot, now: Duration) {
   if ballot <= @highest_ballot { return }
   @highest_ballot = ballot
-  @follow()
+  @follow(now)
 }
 
-fn Node.follow(edit self) {
+// Gives way to another server that leads, or is about to, with the highest ballot.
+fn Node.note_leader(edit self, ballot: Ballot, now: Duration) {
+  if ballot < @highest_ballot or ballot.owner == @id { return }
+  @highest_ballot = ballot
+  @leader_heard_at = now
+  @follow(now)
+}
+
+fn Node.follow(edit self, now: Duration) {
   @role = :following
   @proposer.resign()
   @learner.forget_tallies()
+  @postpone_election(now)
+}
+
+fn Node.postpone_election(edit self, now: Duration) {
+  timeout = @heartbeat_period * beats_before_poll
+  @election_deadline = now + timeout + 1us * @rng.between(0, timeout.micros())
+}
+
+fn Node.has_lost_leader(self, now: Duration) -> Bool {
+  if @role is :electing(_) | :leading(_) { return false }
+  heard_at = @leader_heard_at else return true
+  now - heard_at >= @heartbeat_period * beats_before_doubt
+}
+
+fn Node.start_poll(edit self, now: Duration) {
+  @postpone_election(now)
+
+  // A follower hears only from its leader, so what it knows of the others is out of date.
+  @peers.forget_silence()
+  canvass = @peers.canvass(@quorums.election, now)
+  @outbox.ask(canvass, :poll(now))
+  @role = :polling(Poll { started_at: now, canvass })
+}
+
+fn Node.count_support(edit self, from: Server, started_at: Duration, now: Duration) {
+  :polling(poll) = edit @role else return
+  if started_at != poll.started_at { return }
+  poll.canvass.note_reply(from)
+  poll.supporters.add(from)
+  if @quorums.election.is_met_by(poll.supporters) { @campaign(now) }
 }
 
 fn Node.count_promise(edit self, promise: Promise, now: Duration) {

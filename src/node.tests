@@ -8,7 +8,13 @@ fn Bench.new() -> Bench {
   quorums = overlap.check(any_column(), any_row())
   Bench {
     nodes: List.filled_by(9, id => {
-      Node(id, quorums, List.filled_by(9, to => 1ms * (to - id).abs()), heartbeat_period: 50ms)
+      Node(
+        id,
+        quorums,
+        List.filled_by(9, to => 1ms * (to - id).abs()),
+        heartbeat_period: 50ms,
+        seed: 1,
+      )
     }),
   }
 }
@@ -34,7 +40,7 @@ fn Bench.settle(edit self, deaf: [Server] = []) {
 }
 
 fn Bench.wake(edit self, server: Server) {
-  @now = @nodes[server].deadline() else panic("nothing is due")
+  @now = @nodes[server].deadline()
   @nodes[server].tick(@now)
 }
 
@@ -122,4 +128,41 @@ test "heartbeats bring every log up to date, and depose an old leader" {
   bench.settle()
   expect not bench.nodes[0].is_leading()
   for node in bench.nodes { expect node.log.commands == [1, 2] }
+}
+
+test "a follower takes over once the leader has gone quiet" {
+  var bench = Bench()
+  bench.elect(0)
+  bench.wake(4)
+  expect 250ms <= bench.now <= 500ms
+  bench.settle(deaf: [0])
+  expect bench.nodes[4].is_leading()
+}
+
+test "a follower that alone has lost touch can't depose the leader" {
+  var bench = Bench()
+  bench.elect(0)
+  while bench.now < bench.nodes[4].deadline() {
+    bench.wake(0)
+    bench.settle(deaf: [4])
+  }
+
+  bench.nodes[4].tick(bench.now)
+  expect bench.recipients() == [1, 4, 7]
+  bench.settle()
+  expect bench.nodes[0].is_leading() and bench.nodes[4].role is :polling(_)
+}
+
+test "a restart ends a leadership, and keeps the promises, the votes and the log" {
+  var bench = Bench()
+  bench.elect(0)
+  bench.nodes[0].submit(7, 0s)
+  bench.settle()
+  first_ballot = bench.nodes[0].proposer.ballot
+  for edit node in bench.nodes { node.restart(0s) }
+  expect not bench.nodes[0].is_leading() and bench.nodes[0].log.commands == [7]
+  expect bench.nodes[3].acceptor.promised == first_ballot
+
+  bench.elect(8)
+  expect bench.nodes[8].log.commands == [7]
 }
