@@ -1,5 +1,7 @@
 // Formulas that several modules' tests share. Most are for nine servers in three rows of three.
 import random
+import ./cluster { Cluster }
+import ./cluster_file
 import ./formula { Formula, Server, all_of, any_of, majority_of }
 
 pub fn servers(numbers: [Server]) -> List<Formula> { numbers.map(n => Formula.server(n)) }
@@ -50,3 +52,7 @@ pub const three_rooms = """
   round_trip west annex = 24ms
 
   """
+
+pub fn cluster_with(election: Formula, write: Formula) -> Cluster {
+  Cluster { ..cluster_file.parse("{three_rooms}election = e1\nwrite = e1"), election, write }
+}
