@@ -1,0 +1,191 @@
+// Runs a node for each server on the simulated network, with clients that offer them commands.
+// The same scenario always has the same outcome.
+import random
+import ./cluster { Cluster }
+import ./formula { Server }
+import ./network { Conditions }
+import ./node { Envelope, Node }
+import ./overlap { Quorums }
+
+const min_heartbeat_period = 50ms
+
+// After the clients' last offers, a run waits this many heartbeat periods for them to commit.
+const beats_of_grace = 200
+
+pub type Span = Duration where it > 0s, "must be above 0"
+pub type ClientCount = Int where it >= 1, "must be at least 1"
+
+// The clients start when the first leader is elected. Each one offers a command to whoever leads,
+// waits for it to commit, pauses, and goes on like that until `length` is up.
+pub data Scenario {
+  first_leader: Server,
+  length: Span,
+  clients: ClientCount = 1,
+  pause: Span,
+  conditions: Conditions = Conditions {},
+  seed: u64 = 1,
+}
+
+pub data Victory { leader: Server, at: Duration }
+pub data Commit { command: Int, offered_at: Duration, at: Duration }
+
+pub data Outcome {
+  victories: List<Victory> = [],
+  commits: List<Commit> = [],  // in the order of the log
+  write_messages: Int = 0,     // proposals and acceptances between different servers
+  waiting_clients: Int,        // how many were left waiting at the end
+}
+
+type Action = deliver(Envelope) | wake(Server) | restart(Server) | offer
+
+// Events at the same time happen in the order of their numbers.
+type Event { at: Duration, number: Int, action: Action }
+
+fn is_earlier(a: Event, b: Event) -> Bool { (a.at, a.number) < (b.at, b.number) }
+
+type Simulation {
+  cluster: Cluster,
+  scenario: Scenario,
+  nodes: List<Node>,
+  rng: random.Rng,
+  now: Duration = 0s,
+  events: Heap<Event> = Heap(),
+  event_count: Int = 0,
+  alarms: Map<Server, Duration> = Map(),  // each node's `wake` event; any other is out of date
+  command_count: Int = 0,
+  uncommitted: Map<Int, Duration> = Map(),  // when each of these commands was offered
+  outcome: Outcome,
+}
+
+// Long enough for a heartbeat to be answered from the farthest room before the next is sent.
+pub fn heartbeat_period(cluster: Cluster) -> Duration {
+  var period = min_heartbeat_period
+  for _, round_trip in cluster.round_trips { period = max(period, round_trip * 2) }
+  period
+}
+
+pub fn run(cluster: Cluster, quorums: Quorums, scenario: Scenario) -> Outcome {
+  var simulation = Simulation(cluster, quorums, scenario)
+  simulation.run_to_end()
+  simulation.outcome
+}
+
+fn Simulation.new(cluster: Cluster, quorums: Quorums, scenario: Scenario) -> Simulation {
+  size = cluster.machines.size
+  nodes = List.filled_by(size, id => {
+    round_trips = List.filled_by(size, to => cluster.round_trip(id, to))
+    Node(id, quorums, round_trips, heartbeat_period(cluster), scenario.seed)
+  })
+
+  var simulation = Simulation {
+    cluster,
+    scenario,
+    nodes,
+    rng: random.stream(scenario.seed, size),  // The nodes have the streams before this one.
+    outcome: Outcome { waiting_clients: scenario.clients },
+  }
+
+  for outage in scenario.conditions.outages {
+    if outage.kind == :down and outage.until is some(until) {
+      for server in outage.servers { simulation.schedule(until, :restart(server)) }
+    }
+  }
+
+  for server in 0..size {
+    simulation.step(server, node => if server == scenario.first_leader { node.campaign(0s) })
+  }
+
+  simulation
+}
+
+fn Simulation.run_to_end(edit self) {
+  end = @scenario.length + heartbeat_period(@cluster) * beats_of_grace
+  while @outcome.waiting_clients > 0 {
+    event = @events.pop(is_earlier) else return  // Every server is down for good.
+    if event.at >= end { return }
+    @now = event.at
+    @perform(event.action)
+  }
+}
+
+fn Simulation.schedule(edit self, at: Duration, take action: Action) {
+  @events.push(Event { at, number: @event_count, action }, is_earlier)
+  @event_count += 1
+}
+
+fn Simulation.perform(edit self, action: Action) {
+  now = @now
+  match action {
+    :deliver(envelope) => if not @scenario.conditions.is_cut(envelope.from, envelope.to, now) {
+      @step(envelope.to, node => node.receive(envelope.from, envelope.message, now))
+    }
+    :wake(server) => if @alarms.get(server) == now {
+      _ = @alarms.swap_remove(server)
+      @step(server, node => node.tick(now))
+    }
+    :restart(server) => @step(server, node => node.restart(now))
+    :offer => {
+      command = @command_count
+      @command_count += 1
+      @uncommitted[command] = now
+      for server in 0..@nodes.size { @step(server, node => node.submit(command, now)) }
+    }
+  }
+}
+
+// Lets a node act, unless it's down, and deals with all that comes of that.
+fn Simulation.step(edit self, server: Server, act: fn(edit Node)) {
+  if @scenario.conditions.is_down(server, @now) { return }
+  was_leading = @nodes[server].is_leading()
+  old_log_size = @nodes[server].log.commands.size
+  act(edit @nodes[server])
+
+  @record_commits(server, old_log_size)
+  if @nodes[server].is_leading() and not was_leading { @welcome_leader(server) }
+  for envelope in @nodes[server].take_outbox() { @send(envelope) }
+
+  deadline = @nodes[server].deadline()
+  if not (@alarms.get(server) is some(alarm) and alarm <= deadline) {
+    @alarms[server] = deadline
+    @schedule(deadline, :wake(server))
+  }
+}
+
+fn Simulation.send(edit self, envelope: Envelope) {
+  if envelope.from != envelope.to and envelope.message is :propose(_) | :accepted(_) {
+    @outcome.write_messages += 1
+  }
+
+  arrivals = @scenario.conditions.arrivals(@cluster, envelope.from, envelope.to, @now, edit @rng)
+  for at in arrivals { @schedule(at, :deliver(envelope)) }
+}
+
+fn Simulation.welcome_leader(edit self, leader: Server) {
+  if @outcome.victories.is_empty() {
+    for _ in 0..@scenario.clients { @schedule(@now, :offer) }
+  }
+
+  @outcome.victories.push(Victory { leader, at: @now })
+  for command in @uncommitted.keys().sorted() { @nodes[leader].submit(command, @now) }
+}
+
+// A command is committed when the first log takes it. Each other log is checked against that.
+fn Simulation.record_commits(edit self, server: Server, first_index: Size) {
+  for index in first_index..@nodes[server].log.commands.size {
+    command = @nodes[server].log.commands[index]
+    if @outcome.commits.get(index) is some(commit) {
+      if commit.command != command { panic("two servers' logs disagree") }
+      continue
+    }
+
+    offered_at =
+      @uncommitted.swap_remove(command) else panic("a log has a command that nobody awaits")
+    @outcome.commits.push(Commit { command, offered_at, at: @now })
+    next_offer = @now + @scenario.pause
+    if next_offer < @scenario.length {
+      @schedule(next_offer, :offer)
+    } else {
+      @outcome.waiting_clients -= 1
+    }
+  }
+}

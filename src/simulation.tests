@@ -1,0 +1,120 @@
+import ./formula { Formula, majority_of }
+import ./network { Outage }
+import ./overlap
+import ./shapes {
+  any_column, any_row, cluster_with, first_servers, majority_of_majorities, random_formula,
+  set_of_bits,
+}
+
+fn calm(outages: [Outage] = []) -> Scenario {
+  Scenario {
+    first_leader: 0,
+    length: 2s,
+    pause: 10ms,
+    conditions: Conditions { jitter: 0.0, outages },
+  }
+}
+
+fn run_with(election: Formula, write: Formula, scenario: Scenario) -> Outcome {
+  run(cluster_with(election, write), overlap.check(election, write), scenario)
+}
+
+fn waits(outcome: Outcome) -> List<Duration> {
+  var times = outcome.commits.map(commit => commit.at - commit.offered_at)
+  times.dedup()
+  times
+}
+
+test "a commit takes one round trip to the nearest write quorum, and involves nobody else" {
+  majority = majority_of(first_servers(9))
+  (election, write, election_time, commit_time, others) = each(
+    (any_column(), any_row(), 20ms, 400us, 2),
+    (any_row(), any_column(), 400us, 20ms, 2),
+    (majority_of_majorities(), majority_of_majorities(), 4ms, 4ms, 3),
+    (majority, majority, 4ms, 4ms, 4),
+  )
+  outcome = run_with(election, write, calm())
+  expect outcome.victories == [Victory { leader: 0, at: election_time }]
+  expect waits(outcome) == [commit_time] and outcome.waiting_clients == 0
+  expect outcome.write_messages == 2 * others * outcome.commits.size
+}
+
+test "only one commit waits for a dead server, and it's used again when it's back" {
+  outage = Outage { kind: :down, servers: Set.of([1]), from: 500ms, until: 1s }
+  expect waits(run_with(any_column(), any_row(), calm([outage]))) == [400us, 5ms, 4ms, 400us]
+}
+
+test "another room takes over from a leader's room that fails" {
+  outage = Outage { kind: each(:down, :cut), servers: Set.of([0, 1, 2]), from: 1s, until: none }
+  outcome = run_with(majority_of_majorities(), majority_of_majorities(), calm([outage]))
+  expect outcome.waiting_clients == 0 and outcome.victories.size == 2
+  expect outcome.victories[1].leader >= 3 and 1200ms < outcome.victories[1].at < 1700ms
+  expect waits(outcome).last() == 24ms
+}
+
+test "with every server down, the run ends with its clients waiting" {
+  outage = Outage { kind: :down, servers: set_of_bits(511), from: 0s, until: none }
+  expect run_with(any_column(), any_row(), calm([outage])) == Outcome { waiting_clients: 1 }
+}
+
+// The write quorums are exactly the sets that meet every election quorum, so nothing is to spare.
+fn dual(formula: Formula) -> Formula {
+  :at_least(needed, parts) = formula else return formula
+  :at_least(parts.size - needed + 1, parts.map(part => dual(part)))
+}
+
+// Many outages, all within the first three seconds.
+fn storm(edit rng: random.Rng) -> Conditions {
+  var outages = List<Outage>()
+  for _ in 0..rng.below(10) {
+    from = 1ms * rng.below(2000)
+    outages.push(Outage {
+      kind: if rng.chance(0.5) { :down } else { :cut },
+      servers: set_of_bits(rng.below(512)),
+      from,
+      until: from + 1ms * rng.between(1, 1000),
+    })
+  }
+
+  Conditions { loss: rng.float() * 25.0, repeats: rng.float() * 50.0, jitter: 100.0, outages }
+}
+
+// The simulation itself panics if two logs disagree.
+test "after any storm, on any shape of quorum, every log has every command once" (seed: u64) {
+  set_time_limit(120s)
+  var rng = random.new(seed)
+  election = random_formula(edit rng, 9, 3)
+  write = dual(election)
+  scenario = Scenario {
+    first_leader: rng.below(9),
+    length: 3s,
+    clients: 3,
+    pause: 100ms,
+    conditions: storm(edit rng),
+    seed,
+  }
+
+  var simulation =
+    Simulation(cluster_with(election, write), overlap.check(election, write), scenario)
+  simulation.run_to_end()
+  expect simulation.outcome.waiting_clients == 0
+
+  commands = simulation.outcome.commits.map(commit => commit.command)
+  expect commands.sorted() == List.filled_by(simulation.command_count, n => Int(n))
+
+  give_up = simulation.now + 10s
+  while simulation.nodes.any(node => node.log.commands != commands) {
+    event = simulation.events.pop(is_earlier) else panic("a live node always has an alarm")
+    expect event.at < give_up
+    simulation.now = event.at
+    simulation.perform(event.action)
+  }
+}
+
+test "a seed repeats a run" {
+  var rng = random.new(5)
+  scenario = Scenario { ..calm(), conditions: storm(edit rng) }
+  outcome = run_with(any_column(), any_row(), scenario)
+  expect run_with(any_column(), any_row(), scenario) == outcome
+  expect run_with(any_column(), any_row(), Scenario { ..scenario, seed: 2 }) != outcome
+}
