@@ -6,6 +6,9 @@ import ./formula { Formula, Server, all_of, any_of, majority_of }
 
 const word_bytes = ascii_set_where(c => c is 'a'..='z' | 'A'..='Z' | '0'..='9' | '_' | '-' | '.')
 
+// A simulation lasts for hundreds of round trips, which have to fit in a Duration.
+const max_round_trip = 24h * 365
+
 type Operator = all | any | majority | at_least
 
 // A word of the file, and where it starts.
@@ -71,10 +74,10 @@ fn Parser.round_trip(edit self) {
   if @round_trips.has((from, to)) { fail @error(first, "this round trip is given twice") }
   @input.expect_token("=")
 
-  expected = "a time of 1us or more, such as 4ms"
+  expected = "a time from 1us to a year, such as 4ms"
   length = @word(expected)
   duration = time.parse_duration(length.text) else fail @error(length, "expected {expected}")
-  if duration <= 0s { fail @error(length, "expected {expected}") }
+  if not (0s < duration <= max_round_trip) { fail @error(length, "expected {expected}") }
   @round_trips[(from, to)] = duration
   @round_trips[(to, from)] = duration
 }

@@ -75,8 +75,9 @@ test "a mistake in the rooms is reported where it is" {
     ("room r = r", "1:10: the name r is already taken"),
     ("room r =", "1:9: expected a server's name"),
     ("room r = a\nround_trip r s = 1ms", "2:14: no room above is named s"),
-    ("room r = a\nround_trip r r = 0ms", "2:18: expected a time of 1us or more, such as 4ms"),
-    ("room r = a\nround_trip r r = 4", "2:18: expected a time of 1us or more, such as 4ms"),
+    ("room r = a\nround_trip r r = 0ms", "2:18: expected a time from 1us to a year, such as 4ms"),
+    ("room r = a\nround_trip r r = 366d", "2:18: expected a time from 1us to a year, such as 4ms"),
+    ("room r = a\nround_trip r r = 4", "2:18: expected a time from 1us to a year, such as 4ms"),
     (
       "room r = a\nround_trip r r = 1ms\nround_trip r r = 1ms",
       "3:12: this round trip is given twice",

@@ -5,10 +5,14 @@ import system
 import ./cluster { Cluster }
 import ./cluster_file
 import ./overlap { Quorums }
+import ./run_options { RunOptions }
+import ./simulation
+import ./summary
 
 // Checks the quorum formulas in a cluster file, and simulates Paxos on them.
 type Command =
-  | check(file: cli.File)  // check that elections and writes always overlap
+  | check(file: cli.File)            // check that elections and writes always overlap
+  | run(file: cli.File, RunOptions)  // simulate one run, with the faults that you choose
 
 Command is cli.Cli
 
@@ -38,10 +42,17 @@ fn check(cluster: Cluster) {
   Console.print("Every election quorum shares a server with every write quorum.")
 }
 
+fn run(cluster: Cluster, options: RunOptions) {
+  scenario = options.scenario(cluster) catch e { fail Failure.bad_input(e.message) }
+  outcome = simulation.run(cluster, checked_quorums(cluster), scenario)
+  Console.print(summary.describe_run(cluster, outcome))
+}
+
 fn main() -> u8 {
   command = cli.read<Command>("quorums") catch e { return cli.report(e) }
   match command {
     :check(file) => check(load(file))
+    :run(file, options) => run(load(file), options)
   } catch failure {
     match failure {
       :refused(explanation) => {

@@ -35,7 +35,7 @@ test "formulas that don't overlap are refused, with an example" with scenarios {
 
     """
   with_examples(() => {
-    expect run_command("check unsafe") == CommandResult { exit_code: 1, stdout }
+    expect run_command(each("check unsafe", "run unsafe")) == CommandResult { exit_code: 1, stdout }
   })
 }
 
@@ -48,5 +48,54 @@ test "a file that's missing or wrong exits with 2" with scenarios {
     write_file("typo", "room r = a\nwrite = all(b)")
     expect run_command("check typo") == bad_input("typo:2:13: no server or room above is named b")
     expect run_command("check gone") == bad_input("\"gone\": no such file or folder")
+  })
+}
+
+test "run reports the leader and the commit times" with scenarios {
+  // Each command takes 4 ms, and the next is offered 6 ms later.
+  stdout = """
+    w2 was elected at 0.004 s.
+    Committed 200 commands, the last at 0.998 s.
+    Commit time: median 4.00 ms, p99 4.00 ms, longest 4.00 ms.
+    Messages per commit: 6.0.
+
+    """
+  with_examples(() => {
+    expect run_command("run nested --leader w2 --for 1s --pause 6ms --clients 2 --jitter 0")
+      == CommandResult { stdout }
+  })
+}
+
+test "run says when progress stalls" with scenarios {
+  with_examples(() => {
+    expect run_command("run nested --loss 100").stdout == "Stalled: no leader was elected.\n"
+    for faults in ["--down east@1s", "--cut e1,w1,a1@1s"] {
+      expect run_command("run grid --for 2s {faults}").stdout
+        .ends_with("Stalled: 1 command never committed.\n")
+    }
+
+    resumed = run_command("run grid --for 2s --down east@1s..1.5s").stdout
+    expect resumed.contains("was elected at 1.5") and resumed.contains("the last at 1.99")
+    expect not resumed.contains("Stalled")
+  })
+}
+
+test "run refuses options that make no sense" with scenarios {
+  with_examples(() => {
+    for (option, problem) in [
+      ("--leader east", "no server has that name"),
+      ("--down north@1s", "no server or room is named north"),
+      ("--cut east@2s..2s", "it has to end after it starts"),
+      ("--down east", "write it like east@2s or e1,w1@2s..5s"),
+      ("--down @1s", "write it like east@2s or e1,w1@2s..5s"),
+      ("--down east@-1s", "write it like east@2s or e1,w1@2s..5s"),
+      ("--down east@1s..", "write it like east@2s or e1,w1@2s..5s"),
+    ] {
+      expect run_command("run grid {option}") == bad_input("{option}: {problem}")
+    }
+
+    expect run_command("run grid --loss 101")
+      == bad_input("--loss: must be from 0 to 100 (see --help)")
+    expect run_command("run grid --pause 0s") == bad_input("--pause: must be above 0 (see --help)")
   })
 }

@@ -1,0 +1,80 @@
+// The options of the `run` command, and the scenario that they describe.
+import cli
+import time
+import ./cluster { Cluster, servers_named }
+import ./formula { Server }
+import ./network { Conditions, Outage, OutageKind, Percent, default_jitter }
+import ./simulation { ClientCount, Scenario, Span }
+
+pub data RunOptions {
+  leader: Text?,  // the server that campaigns first, if not the first in the file
+  length: Span = 10s,  // how long the clients keep offering commands
+  clients: ClientCount = 1,  // how many clients offer commands at once
+  pause: Span = 10ms,  // how long a client rests after each commit
+  loss: Percent = 0.0,  // the share of messages that are lost
+  repeats: Percent = 0.0,  // the share of messages that arrive twice
+  jitter: Percent = default_jitter,  // how much longer than usual a trip may take
+  down: List<Text>,  // stop rooms or servers, as in east@2s or e1,w1@2s..5s
+  cut: List<Text>,  // cut rooms or servers off from the rest, written like --down
+  seed: u64 = 1,  // the same seed gives the same run
+}
+
+pub RunOptions is cli.Cli {
+  leader as "--leader SERVER",
+  length as "--for TIME",
+  pause as "--pause TIME",
+  loss as "--loss PERCENT",
+  repeats as "--repeats PERCENT",
+  jitter as "--jitter PERCENT",
+  down as "--down OUTAGE",
+  cut as "--cut OUTAGE"
+}
+
+pub data InvalidOption { message: Text }
+
+pub fn RunOptions.scenario(self, cluster: Cluster) -> Scenario {
+  first_leader = if @leader is some(name) {
+    cluster.machines.find_where(machine => machine.name == name)
+      else fail InvalidOption { message: "--leader {name}: no server has that name" }
+  } else {
+    0
+  }
+
+  outages = @down.map(text => parse_outage(:down, text, cluster))
+    + @cut.map(text => parse_outage(:cut, text, cluster))
+  conditions = Conditions { loss: @loss, repeats: @repeats, jitter: @jitter, outages }
+  Scenario {
+    first_leader,
+    length: @length,
+    clients: @clients,
+    pause: @pause,
+    conditions,
+    seed: @seed,
+  }
+}
+
+// Reads NAMES@FROM or NAMES@FROM..UNTIL.
+fn parse_outage(kind: OutageKind, text: Str, cluster: Cluster) -> Outage {
+  option = "--{kind.name} {text}"
+  misspelled = InvalidOption { message: "{option}: write it like east@2s or e1,w1@2s..5s" }
+  (names, some(times)) = text.cut('@') else fail misspelled
+
+  var servers = Set<Server>()
+  for name in names.split(',') {
+    if name.is_empty() { fail misspelled }
+    named = servers_named(name, cluster.rooms, cluster.machines)
+      else fail InvalidOption { message: "{option}: no server or room is named {name}" }
+    servers.extend(named)
+  }
+
+  (start, end) = times.cut_text("..")
+  from = time.parse_duration(start) else fail misspelled
+  if from < 0s { fail misspelled }
+  end_text = end else return Outage { kind, servers, from, until: none }
+  until = time.parse_duration(end_text) else fail misspelled
+  if until <= from {
+    fail InvalidOption { message: "{option}: it has to end after it starts" }
+  }
+
+  Outage { kind, servers, from, until }
+}

@@ -1,0 +1,56 @@
+// Sums up a simulated run for people.
+import ./cluster { Cluster }
+import ./simulation { Outcome }
+
+pub data CommitTimes { median: Duration, p99: Duration, longest: Duration }
+
+// Returns none if nothing was committed.
+pub fn commit_times(outcome: Outcome) -> CommitTimes? {
+  times = outcome.commits.map(commit => commit.at - commit.offered_at).sorted()
+  longest = try times.last()
+  CommitTimes { median: percentile(times, 50), p99: percentile(times, 99), longest }
+}
+
+// The shortest time that at least this share of the times don't exceed.
+fn percentile(sorted_times: [Duration], percent: Int) -> Duration {
+  sorted_times[(sorted_times.size * percent).ceil_div(100) - 1]
+}
+
+pub fn messages_per_commit(outcome: Outcome) -> Text {
+  require not outcome.commits.is_empty()
+
+  (F64(outcome.write_messages) / F64(outcome.commits.size)).to_fixed(1)
+}
+
+pub fn in_ms(time: Duration) -> Text { "{(F64(time.micros()) / 1000.0).to_fixed(2)} ms" }
+
+fn at_time(time: Duration) -> Text { "at {time.float_seconds().to_fixed(3)} s" }
+
+pub fn describe_run(cluster: Cluster, outcome: Outcome) -> Text {
+  var lines = outcome.victories.map(victory => {
+    "{cluster.machines[victory.leader].name} was elected {at_time(victory.at)}."
+  })
+
+  if outcome.commits.last() is some(last) and commit_times(outcome) is some(times) {
+    lines.push(
+      "Committed {outcome.commits.size.with_noun("command", "commands")}, the last {at_time(last.at)}."
+    )
+    lines.push(
+      "Commit time: median {in_ms(times.median)}, p99 {in_ms(times.p99)}, longest {in_ms(times.longest)}."
+    )
+    lines.push("Messages per commit: {messages_per_commit(outcome)}.")
+  }
+
+  if outcome.victories.is_empty() {
+    lines.push("Stalled: no leader was elected.")
+  } else if outcome.waiting_clients > 0 {
+    lines.push(
+      "Stalled: {outcome.waiting_clients.with_noun("command", "commands")} never committed."
+    )
+  }
+
+  lines.join("\n")
+}
+
+expect percentile([1ms], 50) == 1ms and percentile([1ms, 2ms, 3ms, 4ms], 50) == 2ms
+expect percentile(List.filled_by(200, n => 1ms * (n + 1)), 99) == 198ms
