@@ -24,6 +24,10 @@ pub fn servers_named(name: Str, rooms: [Text], machines: [Machine]) -> List<Serv
   if servers.is_empty() { none } else { servers }
 }
 
+pub fn Cluster.servers_in(self, room: Room) -> List<Server> {
+  servers_named(@rooms[room], @rooms, @machines) else panic("every room has a server")
+}
+
 pub fn Cluster.round_trip(self, from: Server, to: Server) -> Duration {
   if from == to { return 0s }
   rooms = (@machines[from].room, @machines[to].room)

@@ -5,16 +5,26 @@ import system
 import ./cluster { Cluster }
 import ./cluster_file
 import ./overlap { Quorums }
+import ./report
 import ./run_options { RunOptions }
 import ./simulation
 import ./summary
 
 // Checks the quorum formulas in a cluster file, and simulates Paxos on them.
 type Command =
-  | check(file: cli.File)            // check that elections and writes always overlap
+  | check(file: cli.File)  // check that elections and writes always overlap
+  // compare commit times and room failures with a majority's
+  | report(file: cli.File, ReportOptions)
   | run(file: cli.File, RunOptions)  // simulate one run, with the faults that you choose
 
+data ReportOptions {
+  max_down: RoomCount = 3,  // the most rooms that fail together
+}
+
+type RoomCount = Int where it >= 1, "must be at least 1"
+
 Command is cli.Cli
+ReportOptions is cli.Cli
 
 type Failure = refused(Text) | bad_input(Text)
 
@@ -42,6 +52,10 @@ fn check(cluster: Cluster) {
   Console.print("Every election quorum shares a server with every write quorum.")
 }
 
+fn compare(cluster: Cluster, options: ReportOptions) {
+  Console.print(report.compare(cluster, checked_quorums(cluster), options.max_down).trim_end())
+}
+
 fn run(cluster: Cluster, options: RunOptions) {
   scenario = options.scenario(cluster) catch e { fail Failure.bad_input(e.message) }
   outcome = simulation.run(cluster, checked_quorums(cluster), scenario)
@@ -52,6 +66,7 @@ fn main() -> u8 {
   command = cli.read<Command>("quorums") catch e { return cli.report(e) }
   match command {
     :check(file) => check(load(file))
+    :report(file, options) => compare(load(file), options)
     :run(file, options) => run(load(file), options)
   } catch failure {
     match failure {

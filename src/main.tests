@@ -35,7 +35,8 @@ test "formulas that don't overlap are refused, with an example" with scenarios {
 
     """
   with_examples(() => {
-    expect run_command(each("check unsafe", "run unsafe")) == CommandResult { exit_code: 1, stdout }
+    expect run_command(each("check unsafe", "report unsafe", "run unsafe"))
+      == CommandResult { exit_code: 1, stdout }
   })
 }
 
@@ -97,5 +98,48 @@ test "run refuses options that make no sense" with scenarios {
     expect run_command("run grid --loss 101")
       == bad_input("--loss: must be from 0 to 100 (see --help)")
     expect run_command("run grid --pause 0s") == bad_input("--pause: must be above 0 (see --help)")
+  })
+}
+
+test "report sets a grid beside a plain majority" with scenarios {
+  stdout = """
+    Leader       Quorums   Election  Median commit  p99 commit  Messages per commit
+    e1 in east   yours     21.45 ms        0.42 ms     0.44 ms                  4.0
+    e1 in east   majority   4.26 ms        4.25 ms     4.39 ms                  8.0
+    w1 in west   yours     25.75 ms        0.42 ms     0.44 ms                  4.0
+    w1 in west   majority   4.24 ms        4.25 ms     4.38 ms                  8.0
+    a1 in annex  yours     25.75 ms        0.42 ms     0.44 ms                  4.0
+    a1 in annex  majority  21.18 ms       21.24 ms    21.96 ms                  8.0
+
+    Rooms down  Quorums   Progress                Commit if leader lives  Pause if leader dies
+    east        yours     while the leader lives                 0.42 ms                stalls
+    east        majority  goes on                               25.47 ms             453.30 ms
+    west        yours     while the leader lives                 0.42 ms                stalls
+    west        majority  goes on                               21.25 ms             399.46 ms
+    annex       yours     while the leader lives                 0.42 ms                stalls
+    annex       majority  goes on                                4.25 ms             331.89 ms
+    Raise --max-down to see more than 1 room fail together.
+
+    """
+  with_examples(() => {
+    expect run_command("report grid --max-down 1") == CommandResult { stdout }
+  })
+}
+
+test "report lists the pairs of rooms that stop progress" with scenarios {
+  with_examples(() => {
+    report = run_command("report nested").stdout
+    stops = report.lines().filter(line => line.contains("yours") and line.contains("stops"))
+    expect stops.map(line => line.cut_text("  ").0)
+      == ["east + west", "east + annex", "west + annex"]
+    expect not report.contains("--max-down")
+  })
+}
+
+test "report copes with a single server" with scenarios {
+  with_examples(() => {
+    write_file("solo", "room r = a\nelection = a\nwrite = a")
+    last_row = run_command("report solo").stdout.lines().last()?.words().list()
+    expect last_row == ["r", "majority", "stops", "-", "stalls"]
   })
 }

@@ -2,7 +2,7 @@ import ./formula { Formula, majority_of }
 import ./network { Outage }
 import ./overlap
 import ./shapes {
-  any_column, any_row, cluster_with, first_servers, majority_of_majorities, random_formula,
+  any_column, any_row, cluster_with, dual, first_servers, majority_of_majorities, random_formula,
   set_of_bits,
 }
 
@@ -55,12 +55,6 @@ test "another room takes over from a leader's room that fails" {
 test "with every server down, the run ends with its clients waiting" {
   outage = Outage { kind: :down, servers: set_of_bits(511), from: 0s, until: none }
   expect run_with(any_column(), any_row(), calm([outage])) == Outcome { waiting_clients: 1 }
-}
-
-// The write quorums are exactly the sets that meet every election quorum, so nothing is to spare.
-fn dual(formula: Formula) -> Formula {
-  :at_least(needed, parts) = formula else return formula
-  :at_least(parts.size - needed + 1, parts.map(part => dual(part)))
 }
 
 // Many outages, all within the first three seconds.

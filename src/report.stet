@@ -1,0 +1,84 @@
+// Compares a team's quorums with a plain majority of the same servers.
+import unicode
+import ./cluster { Cluster, Room }
+import ./formula { Formula, majority_of }
+import ./overlap { Quorums }
+import ./room_failures { combinations, impact }
+import ./summary { commit_times, in_ms, messages_per_commit }
+import ./trials
+
+type Design { name: Text, quorums: Quorums }
+
+// `max_down` is the most rooms that fail together.
+pub fn compare(cluster: Cluster, quorums: Quorums, max_down: Int) -> Text {
+  designs = [
+    Design { name: "yours", quorums },
+    Design { name: "majority", quorums: plain_majority(cluster) },
+  ]
+  commit_time_table(cluster, designs) + "\n" + failure_table(cluster, designs, max_down)
+}
+
+fn plain_majority(cluster: Cluster) -> Quorums {
+  majority = majority_of(List.filled_by(cluster.machines.size, server => Formula.server(server)))
+  overlap.check(majority, majority) catch _ { panic("two majorities always overlap") }
+}
+
+fn commit_time_table(cluster: Cluster, designs: [Design]) -> Text {
+  var rows: List<List<Text>> = [
+    ["Leader", "Quorums", "Election", "Median commit", "p99 commit", "Messages per commit"],
+  ]
+  for room, room_name in cluster.rooms {
+    leader = cluster.servers_in(room)[0]
+    for design in designs {
+      outcome = trials.without_faults(cluster, design.quorums, leader)
+      times = commit_times(outcome) else panic("a run without faults commits")
+      rows.push([
+        "{cluster.machines[leader].name} in {room_name}",
+        design.name,
+        in_ms(outcome.victories[0].at),
+        in_ms(times.median),
+        in_ms(times.p99),
+        messages_per_commit(outcome),
+      ])
+    }
+  }
+
+  unicode.format_table(rows, [:left, :left, :right, :right, :right, :right])
+}
+
+fn failure_table(cluster: Cluster, designs: [Design], max_down: Int) -> Text {
+  // Nobody needs to be told about losing every room, unless there's only one.
+  most_of_interest = max(cluster.rooms.size - 1, 1)
+  var rows: List<List<Text>> = [
+    ["Rooms down", "Quorums", "Progress", "Commit if leader lives", "Pause if leader dies"],
+  ]
+  for failed in combinations(cluster.rooms.size, min(max_down, most_of_interest)) {
+    for design in designs { rows.push(failure_row(cluster, design, failed)) }
+  }
+
+  table = unicode.format_table(rows, [:left, :left, :left, :right, :right])
+  if max_down >= most_of_interest { return table }
+  "{table}Raise --max-down to see more than {max_down.with_noun("room", "rooms")} fail together.\n"
+}
+
+fn failure_row(cluster: Cluster, design: Design, failed: [Room]) -> List<Text> {
+  if_leader_lives = if cluster.machines.find_where(machine => not failed.has(machine.room))
+      is some(survivor) {
+    time_or_stall(trials.after_failure(cluster, design.quorums, survivor, failed)?.median)
+  } else {
+    "-"
+  }
+
+  victim = cluster.servers_in(failed[0])[0]
+  [
+    failed.map(room => cluster.rooms[room]).join(" + "),
+    design.name,
+    impact(design.quorums, cluster.machines, failed).progress,
+    if_leader_lives,
+    time_or_stall(trials.after_failure(cluster, design.quorums, victim, failed)?.longest),
+  ]
+}
+
+fn time_or_stall(time: Duration?) -> Text {
+  if time is some(known) { in_ms(known) } else { "stalls" }
+}
