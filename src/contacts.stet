@@ -7,7 +7,11 @@ import ./quickest { quickest_quorum }
 // A reply counts as missing after twice its round trip, but never sooner than this.
 const min_wait = 1ms
 
-// While no quorum is in reach, the wait between tries doubles up to this.
+// After this many tries, everyone is asked. Otherwise a large room that's down could be tried one
+// server at a time, for longer than node.stet lets a poll last.
+const max_narrow_tries = 3
+
+// Once everyone is being asked, the wait between tries doubles up to this.
 const max_backoff = 100ms
 
 // What one server knows about the others.
@@ -22,6 +26,7 @@ pub type Peers {
 pub type Canvass {
   pub readonly awaited: Set<Server> = Set(),  // asked, but haven't replied
   replied: Set<Server> = Set(),
+  tries: Size = 0,
   wait: Duration = 0s,
   pub readonly deadline: Duration = 0s,
 }
@@ -59,7 +64,9 @@ fn Peers.plan(self, edit canvass: Canvass, formula: Formula, now: Duration) {
   for server in 0..delays.size { everyone.add(server) }
   responsive = everyone.difference(@silent).union(canvass.replied)
 
-  if quickest_quorum(formula, responsive, delays) is some(quorum) {
+  canvass.tries += 1
+  if canvass.tries <= max_narrow_tries
+      and quickest_quorum(formula, responsive, delays) is some(quorum) {
     canvass.awaited.add_all(quorum.difference(canvass.replied))
     canvass.wait = patience(quorum, delays)
   } else {

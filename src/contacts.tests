@@ -1,4 +1,4 @@
-import ./formula { all_of }
+import ./formula { all_of, any_of }
 import ./shapes { any_row, majority_of_majorities, servers }
 
 // As seen from server 0.
@@ -40,4 +40,16 @@ test "with no quorum in reach, everyone is asked, less and less often" {
 
   expect canvass.awaited == Set.of([1, 2, 3, 4, 5, 6, 7, 8])
   expect waits == [40ms, 80ms, 100ms, 100ms]
+}
+
+test "everyone is asked on the fourth try" {
+  formula = any_of(servers([3, 4, 5, 6, 7, 8]))
+  var peers = new_peers(), canvass = peers.canvass(formula, 0s)
+  var sizes: List<Int> = [canvass.awaited.size]
+  for _ in 0..3 {
+    peers.widen(edit canvass, formula, 0s)
+    sizes.push(canvass.awaited.size)
+  }
+
+  expect sizes == [1, 2, 3, 9]
 }

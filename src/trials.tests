@@ -1,4 +1,5 @@
 import random
+import ./cluster_file
 import ./overlap
 import ./room_failures { impact }
 import ./shapes { cluster_with, dual, random_formula }
@@ -19,4 +20,21 @@ test "a simulated failure stalls just when the formulas say that it will" (seed:
   }
 
   expect (after_failure(cluster, quorums, leader, failed) is not none) == goes_on
+}
+
+// Trying the dead servers one at a time would outlast every poll.
+test "an election gets past a large dead room to a farther one" {
+  cluster = cluster_file.parse("""
+    room home = h
+    room near = {List.filled_by(30, n => "n{n}").join(", ")}
+    room far = f
+    round_trip home near = 40ms
+    round_trip home far = 41ms
+    round_trip near near = 1ms
+    round_trip near far = 40ms
+    election = at_least(2, h, f, any(near))
+    write = all(h, f)
+    """)
+  quorums = overlap.check(cluster.election, cluster.write)
+  expect after_failure(cluster, quorums, 1, [1]) is not none
 }
