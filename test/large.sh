@@ -1,0 +1,30 @@
+#!/bin/sh
+# Runs the built program on a cluster of 105 servers, and on a busy run with faults.
+set -e
+
+rooms="r1 r2 r3 r4 r5"
+for room in $rooms; do
+  echo "room $room = $(seq -s ', ' -f "$room-%g" 21)"
+done > rooms
+for a in 1 2 3 4 5; do
+  for b in $(seq $a 5); do echo "round_trip r$a r$b = $((1 + 3 * (b - a)))ms"; done
+done >> rooms
+
+nested="majority($(for room in $rooms; do printf 'majority(%s), ' $room; done))"
+{ cat rooms; echo "election = $nested"; echo "write = $nested"; } > nested
+{ cat rooms; echo "election = $nested"; echo "write = majority(r1, r2, r3, r4, r5)"; } > unsafe
+
+"$PROGRAM" check nested | grep -q '^Every election quorum shares a server'
+
+code=0
+"$PROGRAM" check unsafe > out || code=$?
+test $code = 1
+grep -q '^Refused' out
+
+"$PROGRAM" report nested --max-down 1 > out
+test "$(grep -c 'goes on' out)" = 10
+test "$(grep -c 'stalls' out)" = 0
+
+"$PROGRAM" run nested --for 5s --clients 20 --loss 2 --repeats 5 --down r1@1s..3s --cut r2@2s..4s > out
+grep -q '^Committed .* the last at [45]\.' out
+test "$(grep -c 'Stalled' out)" = 0
