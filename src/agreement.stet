@@ -20,10 +20,14 @@ pub type System {
   acceptances: List<Acceptance> = [],
   decisions: List<Decision> = [],
 }
+  // Acceptors vote only for real proposals, and remember their votes.
   claim every id, acceptor in @acceptors {
     acceptor.id == id and are_from(acceptor.votes, @proposals)
   }
   claim every acceptance in @acceptances { is_remembered(acceptance, @acceptors) }
+  claim every acceptance in @acceptances { @proposals.has(acceptance.proposal) }
+
+  // A promise hides no earlier vote, and stays true.
   claim every promise in @promises {
     are_from(promise.votes, @proposals)
       and vouches(
@@ -31,6 +35,8 @@ pub type System {
         @acceptances,
       )
   }
+
+  // Each voter that a proposer counts has really promised, and none of its votes is overlooked.
   claim every id, proposer in @proposers {
     proposer.ballot.owner == id
       and proposer.election == @quorums.election
@@ -43,9 +49,14 @@ pub type System {
       )
     }
   }
+
+  // A proposal never conflicts with one of its own ballot, or with a lower one that could be
+  // chosen.
   claim every proposal in @proposals { is_known_to_its_owner(proposal, @proposers) }
   claim has_one_entry_per_ballot(@proposals)
   claim every proposal in @proposals { is_safe(proposal, @quorums.write, @acceptors, @acceptances) }
+
+  // Nothing is decided unless servers that satisfy the write formula have really accepted it.
   claim every learner in @learners {
     learner.write == @quorums.write and has_true_tallies(learner.tallies, @acceptances)
   }
@@ -53,7 +64,6 @@ pub type System {
     are_from(learner.decided, @proposals)
       and every _, proposal in learner.decided { is_chosen(proposal, @quorums.write, @acceptances) }
   }
-  claim every acceptance in @acceptances { @proposals.has(acceptance.proposal) }
   claim every decision in @decisions {
     @proposals.has(decision.proposal) and is_chosen(decision.proposal, @quorums.write, @acceptances)
   }
