@@ -2,7 +2,8 @@
 
 ## Open questions
 - SPEC.md doesn't say whether a server may be named twice in one list, as in `at_least(2, a, a, b)`.
-  That would let one reply count twice, so it's refused. A server may be in several lists, as a grid needs.
+  That would let one reply count twice, so it's refused, as is any other repeated item. A server may be
+  in several different lists, as a grid needs.
 - SPEC.md doesn't say where a commit time starts and ends. It's taken to be the wait of a client that
   sits beside the leader, so it leaves out the client's own trip to the leader.
 
@@ -15,3 +16,23 @@
 4. A command that was committed stays in the log, once.
 5. A server first contacts the quickest sufficient set, and widens it when replies go missing.
 6. A room failure is reported as stopping progress exactly when it does.
+
+## Other rules
+- A reply is missing after twice the round trip of the chosen set's slowest server, and at least 1 ms.
+  The request then goes again to the late servers, and to the quickest that can stand in for them.
+- Everyone is asked from the fourth try on, or as soon as the servers that still answer aren't a quorum.
+- A server that missed a reply is avoided until it's heard from again.
+- A leader sends a heartbeat every 50 ms, or twice the longest round trip if that's more. Followers learn
+  of decisions by answering it.
+- A follower seeks election after 5 to 10 silent heartbeat periods, and campaigns only if an election
+  quorum has lost the leader too. The first leader skips that poll, so the report's Election leaves it out.
+- A server that comes back keeps its promises, votes, last ballot and decisions, and nothing else.
+- A client always finds the leader, and offers its waiting command again to each new one.
+- A run has stalled if a command is still waiting 200 heartbeat periods after `--for` is up. It still
+  exits with 0.
+- A repeated message comes up to 1 s after the original. A server's messages to itself take no time, are
+  never lost, and aren't counted. Messages per commit counts only proposals and acceptances.
+- The report lists up to three rooms failing together, unless `--max-down` says otherwise. It leaves out
+  the loss of every room, unless there's only one.
+- Names have ASCII letters, digits, `_`, `-` and `.`, and no room or server shares one.
+- A round trip is from 1 µs to a year, and a formula nests at most 1,000 deep.
