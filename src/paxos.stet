@@ -180,7 +180,6 @@ pub fn Learner.count(edit self, acceptance: Acceptance) {
     }
   } by {
     more_servers_still_satisfy(same, writers, @write)
-    more_servers_still_satisfy(writers, same, @write)
   }
 
   if @write.is_met_by(writers) {

@@ -22,7 +22,6 @@ pub fn quickest_quorum(
   by_speed = available.keys().sorted_by(server => delays[server])
   var chosen = Set<Server>(), count = 0
   while not formula.is_met_by(chosen) {
-    invariant 0 <= count <= by_speed.size
     invariant every server: Server { chosen.has(server) == by_speed[..count].has(server) }
     invariant every rival: Set<Server> {
       if satisfies(rival, formula) and is_subset(rival, available) {
@@ -39,8 +38,6 @@ pub fn quickest_quorum(
     // next.
     prove every rival: Set<Server> {
       if satisfies(rival, formula) { not is_subset(rival, chosen) }
-    } by {
-      if is_subset(rival, chosen) { more_servers_still_satisfy(rival, chosen, formula) }
     }
 
     chosen.add(by_speed[count])
