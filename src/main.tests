@@ -67,6 +67,17 @@ test "run reports the leader and the commit times" with scenarios {
   })
 }
 
+test "repeats add messages, and speed up no commit" with scenarios {
+  with_examples(() => {
+    plain = run_command("run nested --for 1s --jitter 0").stdout
+    expect plain.ends_with("Messages per commit: 6.0.\n")
+
+    // Three repeated proposals are each answered again, unless the run has ended by then.
+    expect run_command("run nested --for 1s --jitter 0 --repeats 100").stdout
+      == plain.replace("commit: 6.0.", "commit: 7.4.")
+  })
+}
+
 test "run says when progress stalls" with scenarios {
   with_examples(() => {
     expect run_command("run nested --loss 100").stdout == "Stalled: no leader was elected.\n"
@@ -90,6 +101,7 @@ test "run refuses options that make no sense" with scenarios {
       ("--down east", "write it like east@2s or e1,w1@2s..5s"),
       ("--down @1s", "write it like east@2s or e1,w1@2s..5s"),
       ("--down east@-1s", "write it like east@2s or e1,w1@2s..5s"),
+      ("--down east@soon", "write it like east@2s or e1,w1@2s..5s"),
       ("--down east@1s..", "write it like east@2s or e1,w1@2s..5s"),
     ] {
       expect run_command("run grid {option}") == bad_input("{option}: {problem}")

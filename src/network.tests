@@ -25,6 +25,13 @@ test "messages are lost and repeated at the given rates, except a server's to it
   expect send_many(Conditions { loss: 100.0 }, 0, 0) == List.filled(1000, 1s)
 }
 
+test "a repeat comes up to a second after the original" {
+  arrivals = send_many(Conditions { repeats: 100.0, jitter: 0.0 }, 0, 3).sorted()
+  expect arrivals.size == 2000 and arrivals[..1000] == List.filled(1000, 1002ms)
+  expect arrivals[1000] < 1012ms and 1992ms < arrivals[1999] <= 2002ms
+  expect send_many(Conditions { repeats: 100.0 }, 0, 0) == List.filled(1000, 1s)
+}
+
 test "an outage covers its start and not its end" {
   outage = Outage { kind: :down, servers: Set.of([1]), from: 1s, until: 2s }
   conditions = Conditions { outages: [outage] }

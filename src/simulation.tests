@@ -1,9 +1,9 @@
-import ./formula { Formula, majority_of }
+import ./formula { Formula, all_of, majority_of }
 import ./network { Outage }
 import ./overlap
 import ./shapes {
   any_column, any_row, cluster_with, dual, first_servers, majority_of_majorities, random_formula,
-  set_of_bits,
+  servers, set_of_bits,
 }
 
 fn calm(outages: [Outage] = []) -> Scenario {
@@ -57,6 +57,45 @@ test "with every server down, the run ends with its clients waiting" {
   expect run_with(any_column(), any_row(), calm([outage])) == Outcome { waiting_clients: 1 }
 }
 
+// Runs the events that are due before `end`, and returns the messages that were handed over.
+fn Simulation.run_until(edit self, end: Duration) -> List<Envelope> {
+  var delivered = List<Envelope>()
+  while @events.peek() is some(next) and next.at < end {
+    event = @events.pop(is_earlier) else panic("it was just seen")
+    if event.action is :deliver(envelope) { delivered.push(envelope) }
+    @now = event.at
+    @perform(event.action)
+  }
+
+  delivered
+}
+
+fn simulation_with(election: Formula, write: Formula, scenario: Scenario) -> Simulation {
+  Simulation(cluster_with(election, write), overlap.check(election, write), scenario)
+}
+
+test "a repeated request is answered twice, and each answer arrives twice" {
+  (repeats, copies) = each((0.0, 1), (100.0, 2))
+  scenario = Scenario { ..calm(), length: 1ms, conditions: Conditions { repeats } }
+  var simulation = simulation_with(all_of(servers([0, 1])), all_of(servers([0, 1])), scenario)
+  delivered = simulation.run_until(3s)
+  expect delivered.count(mail => mail.to == 1 and mail.message is :propose(_)) == copies
+  expect delivered.count(mail => mail.from == 1 and mail.message is :accepted(_)) == copies * copies
+  expect simulation.outcome.commits.size == 1
+}
+
+test "repeats from four servers never stand in for a fifth" {
+  majority = majority_of(first_servers(9))
+  from = each(0s, 500ms)
+  outage = Outage { kind: :down, servers: Set.of([4, 5, 6, 7, 8]), from, until: none }
+  conditions = Conditions { repeats: 100.0, jitter: 0.0, outages: [outage] }
+  outcome = run_with(majority, majority, Scenario { ..calm(), conditions })
+  expect outcome.victories.size == if from == 0s { 0 } else { 1 }
+
+  // The last acceptance from the west takes 2 ms to arrive.
+  expect outcome.commits.all(commit => commit.at <= from + 2ms) and outcome.waiting_clients == 1
+}
+
 // Many outages, all within the first three seconds.
 fn storm(edit rng: random.Rng) -> Conditions {
   var outages = List<Outage>()
@@ -88,8 +127,7 @@ test "after any storm, on any shape of quorum, every log has every command once"
     seed,
   }
 
-  var simulation =
-    Simulation(cluster_with(election, write), overlap.check(election, write), scenario)
+  var simulation = simulation_with(election, write, scenario)
   simulation.run_to_end()
   expect simulation.outcome.waiting_clients == 0
 

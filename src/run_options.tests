@@ -1,0 +1,30 @@
+import ./shapes { any_column, any_row, cluster_with }
+
+test "every option reaches the scenario" {
+  options = RunOptions {
+    leader: "w2",
+    length: 3s,
+    clients: 4,
+    pause: 5ms,
+    loss: 6.0,
+    repeats: 7.0,
+    jitter: 8.0,
+    down: ["east@0s", "w1,annex@2s..5s"],
+    cut: ["e2@1s..1.5s"],
+    seed: 9,
+  }
+
+  outages: List<Outage> = [
+    Outage { kind: :down, servers: Set.of([0, 1, 2]), from: 0s, until: none },
+    Outage { kind: :down, servers: Set.of([3, 6, 7, 8]), from: 2s, until: 5s },
+    Outage { kind: :cut, servers: Set.of([1]), from: 1s, until: 1500ms },
+  ]
+  expect options.scenario(cluster_with(any_column(), any_row())) == Scenario {
+    first_leader: 4,
+    length: 3s,
+    clients: 4,
+    pause: 5ms,
+    conditions: Conditions { loss: 6.0, repeats: 7.0, jitter: 8.0, outages },
+    seed: 9,
+  }
+}
