@@ -1,3 +1,6 @@
+import runtime
+import sim
+import tasks
 import ./formula { Formula, all_of, majority_of }
 import ./network { Outage }
 import ./overlap
@@ -94,6 +97,37 @@ test "repeats from four servers never stand in for a fifth" {
 
   // The last acceptance from the west takes 2 ms to arrive.
   expect outcome.commits.all(commit => commit.at <= from + 2ms) and outcome.waiting_clients == 1
+}
+
+// The message of the panic that stops the rest of the run, if one does.
+fn panic_in_rest_of(simulation: Simulation) -> Text? {
+  sim.allow_panics(1)
+  tasks.isolated(() => {
+    var rest = copy simulation
+    _ = rest.run_until(1s)
+  }) catch _ {
+    return runtime.last_stop()?.message
+  }
+
+  none
+}
+
+// No real node can be made to disagree, so this changes the record of the leader's log instead.
+test "a run stops if a server's log differs from the first one, in any place" {
+  var simulation = simulation_with(any_column(), any_row(), calm())
+  _ = simulation.run_until(50ms)
+  expect simulation.nodes[0].log.commands == [0, 1, 2] and simulation.nodes[8].log.commands == []
+  expect panic_in_rest_of(simulation) is none
+
+  simulation.outcome.commits[each(0..3)].command = 99
+  expect panic_in_rest_of(simulation) == "two servers' logs disagree"
+}
+
+test "a run stops if a log has a command that no client offered" {
+  var simulation = simulation_with(any_column(), any_row(), calm())
+  _ = simulation.run_until(50ms)
+  simulation.step(0, node => node.submit(99, 50ms))
+  expect panic_in_rest_of(simulation) == "a log has a command that nobody awaits"
 }
 
 // Many outages, all within the first three seconds.
