@@ -18,6 +18,17 @@ pub spec fn is_subset(some_servers: Set<Server>, more_servers: Set<Server>) -> B
   every server in some_servers { more_servers.has(server) }
 }
 
+// No part of these servers is a quorum, if it leaves out `server`.
+pub spec fn is_needed(server: Server, servers: Set<Server>, formula: Formula) -> Bool {
+  every fewer: Set<Server> {
+    if is_subset(fewer, servers) and not fewer.has(server) { not satisfies(fewer, formula) }
+  }
+}
+
+pub spec fn has_none_to_spare(servers: Set<Server>, formula: Formula) -> Bool {
+  every server in servers { is_needed(server, servers, formula) }
+}
+
 pub fn all_of(take parts: List<Formula>) -> Formula { :at_least(parts.size, parts) }
 
 pub fn any_of(take parts: List<Formula>) -> Formula { :at_least(1, parts) }
@@ -51,11 +62,24 @@ pub proof fn more_servers_still_satisfy(fewer: Set<Server>, more: Set<Server>, f
 pub fn Formula.trim(self, quorum: Set<Server>, drop_first: [Server]) -> Set<Server> {
   claim is_subset(result, quorum)
   claim if satisfies(quorum, self) { satisfies(result, self) }
+  claim every server in result {
+    if drop_first.has(server) { is_needed(server, result, self) }
+  }
 
   var kept = quorum
-  for server in drop_first {
+  for at, server in drop_first {
+    invariant every tried in kept {
+      if drop_first[..at].has(tried) { is_needed(tried, kept, self) }
+    }
+
     var fewer = kept
     _ = fewer.swap_remove(server)
+    prove every part: Set<Server> {
+      if is_subset(part, fewer) and satisfies(part, self) { satisfies(fewer, self) }
+    } by {
+      more_servers_still_satisfy(part, fewer, self)
+    }
+
     if @is_met_by(fewer) { kept = fewer }
   }
 

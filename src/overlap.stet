@@ -4,7 +4,7 @@
 // formulas. Many choices leave the same pair of formulas, which is then searched only once. So
 // majorities and nested majorities take polynomial time, though no method is fast for every
 // formula.
-import ./formula { Formula, Server, satisfies }
+import ./formula { Formula, Server, has_none_to_spare, satisfies }
 
 // A pair of formulas that's safe to run Paxos on. Only `check` makes one.
 pub type Quorums { pub readonly election: Formula, pub readonly write: Formula }
@@ -38,6 +38,9 @@ pub fn check(election: Formula, write: Formula) -> Quorums {
   claim succeeds == always_overlap(election, write)
   claim if succeeds { result.election == election and result.write == write }
   claim if fails Split(split) { is_split_of(split, election, write) }
+  claim if fails Split(split) {
+    has_none_to_spare(split.election, election) and has_none_to_spare(split.write, write)
+  }
 
   var overlapping = Set<(Formula, Formula)>()
   split = find_split(election, write, edit overlapping) else return Quorums { election, write }

@@ -1,5 +1,7 @@
 // Chooses the quorum that will answer soonest, which is the one whose slowest server is quickest.
-import ./formula { Formula, Server, is_subset, more_servers_still_satisfy, satisfies }
+import ./formula {
+  Formula, Server, has_none_to_spare, is_subset, more_servers_still_satisfy, satisfies,
+}
 
 // `delays` has each server's time to answer. Returns none if the available servers aren't a quorum.
 pub fn quickest_quorum(
@@ -11,6 +13,7 @@ pub fn quickest_quorum(
 
   claim (result is not none) == satisfies(available, formula)
   claim if result is some(chosen) { satisfies(chosen, formula) and is_subset(chosen, available) }
+  claim if result is some(chosen) { has_none_to_spare(chosen, formula) }
   claim if result is some(chosen) {
     every rival: Set<Server> {
       if satisfies(rival, formula) and is_subset(rival, available) {
