@@ -19,6 +19,30 @@ test "widening keeps the replies so far, and adds only what's needed" {
   expect canvass.awaited == Set.of([4, 5, 6, 7]) and canvass.deadline == 56ms
 }
 
+test "a reply that's already here is free, however far it came" {
+  formula = any_of([all_of(servers([6, 3])), all_of(servers([6, 1])), all_of(servers([4, 5, 1]))])
+  var peers = Peers([0s, 2ms, 0s, 1ms, 3ms, 3ms, 20ms])
+  var canvass = Canvass { awaited: Set.of([3, 6]) }
+  canvass.note_reply(6)
+
+  // Counting 6's round trip again would choose 1, 4 and 5, or wait 40 ms.
+  peers.widen(edit canvass, formula, 1s)
+  expect canvass.awaited == Set.of([1, 3]) and canvass.deadline == 1004ms
+}
+
+test "a reply counts even if its server has since missed another" {
+  formula = majority_of_majorities()
+  var peers = new_peers(), first = peers.canvass(formula, 0s), second = peers.canvass(formula, 0s)
+  for server in [0, 1, 3] { first.note_reply(server) }
+  peers.widen(edit second, formula, 8ms)
+  peers.widen(edit first, formula, 8ms)
+  expect first.awaited == Set.of([4, 5])
+}
+
+test "a reply isn't missing before a millisecond has passed" {
+  expect new_peers().canvass(any_row(), 1s).deadline == 1001ms
+}
+
 test "later requests avoid a silent server until it's heard from" {
   var peers = new_peers(), canvass = peers.canvass(any_row(), 0s)
   for server in [0, 1] { canvass.note_reply(server) }
