@@ -132,6 +132,8 @@ pub fn Node.submit(edit self, command: Int, now: Duration) {
 }
 
 pub fn Node.receive(edit self, from: Server, message: Message, now: Duration) {
+  proved require if message is :promise(promise) { @proposer.can_be_sent(promise) }
+
   @peers.heard_from(from)
   match message {
     :poll(started_at) => if @has_lost_leader(now) { @outbox.send(from, :support(started_at)) }
@@ -258,6 +260,8 @@ fn Node.count_support(edit self, from: Server, started_at: Duration, now: Durati
 }
 
 fn Node.count_promise(edit self, promise: Promise, now: Duration) {
+  proved require @proposer.can_be_sent(promise)
+
   :electing(election) = edit @role else return
   if promise.prepare != election.prepare { return }
   election.canvass.note_reply(promise.from)
