@@ -3,7 +3,7 @@
 import random
 import ./command_log { CommandLog }
 import ./contacts { Canvass, Peers }
-import ./formula { Server }
+import ./formula { Server, satisfies }
 import ./overlap { Quorums }
 import ./paxos {
   Acceptance, Acceptor, Ballot, Decision, Entry, Learner, Prepare, Promise, Proposal, Proposer,
@@ -49,13 +49,13 @@ type Leadership {
 type Write { proposal: Proposal, canvass: Canvass }
 
 pub type Node {
-  id: Server,
+  pub readonly id: Server,
   size: Size,
-  quorums: Quorums,
+  pub readonly quorums: Quorums,
   heartbeat_period: Duration,
-  acceptor: Acceptor,
-  proposer: Proposer,
-  learner: Learner,
+  pub readonly acceptor: Acceptor,
+  pub readonly proposer: Proposer,
+  pub readonly learner: Learner,
   pub readonly log: CommandLog = CommandLog(),
   peers: Peers,
   role: Role = :following,
@@ -64,6 +64,68 @@ pub type Node {
   election_deadline: Duration = 0s,
   outbox: Outbox,
   rng: random.Rng,
+  pub readonly heard: ProofOnly<List<Message>> = proof_only([]),  // all that it has received
+}
+  // Its roles act in its own name, and use the formulas that were checked.
+  claim @acceptor.id == @id and @proposer.ballot.owner == @id
+  claim @proposer.election == @quorums.election and @learner.write == @quorums.write
+
+  // Its roles are told only what it has really received.
+  claim every proposal in @acceptor.accepted { @heard.has(:propose(proposal)) }
+  claim every promise in @proposer.counted { @heard.has(:promise(promise)) }
+  claim every acceptance in @learner.counted { @heard.has(:accepted(acceptance)) }
+  claim every proposal in @learner.adopted {
+    any message in @heard {
+      message is :decisions(decisions) and decisions.has(Decision { proposal })
+    }
+  }
+
+  // It sends only what its roles have really said.
+  claim every envelope in @outbox.envelopes {
+    has_said(envelope.message, @acceptor, @proposer, @learner)
+  }
+  claim if @role is :leading(leadership) {
+    every _, write in leadership.writes { @proposer.proposals.has(write.proposal) }
+  }
+
+  // It leads only while it holds promises that satisfy the election formula.
+  claim if @role is :leading(_) { satisfies(@proposer.voters, @quorums.election) }
+
+  // Its log has just what was decided, in the order of the slots.
+  claim every slot, entry in @log.entries { @learner.decided.get(slot)?.entry == entry }
+
+  // Nothing that it does, not even a restart, takes back a ballot, a promise, a vote or a decision.
+  claim every method {
+    @id == old @id
+      and identical(@quorums, old @quorums)
+      and @proposer.ballot >= old @proposer.ballot
+      and @acceptor.promised >= old @acceptor.promised
+      and (old @proposer.proposals).is_prefix_of(@proposer.proposals)
+      and (old @acceptor.promises).is_prefix_of(@acceptor.promises)
+      and (old @acceptor.accepted).is_prefix_of(@acceptor.accepted)
+      and (every slot, proposal in old @learner.decided { @learner.decided.get(slot) == proposal })
+      and (old @log.commands).is_prefix_of(@log.commands)
+  }
+
+  claim every method except [receive] { identical(@heard, old @heard) }
+
+// Other kinds of message can't affect what's decided, so a node may send any of those.
+pub spec fn has_said(
+  message: Message,
+  acceptor: Acceptor,
+  proposer: Proposer,
+  learner: Learner,
+) -> Bool {
+  match message {
+    :promise(promise) => acceptor.promises.has(promise)
+    :propose(proposal) => proposer.proposals.has(proposal)
+    :accepted(acceptance) =>
+      acceptance.from == acceptor.id and acceptor.accepted.has(acceptance.proposal)
+    :decisions(decisions) => every decision in decisions {
+      learner.decided.get(decision.proposal.slot) == decision.proposal
+    }
+    :poll(_) | :support(_) | :prepare(_) | :outbid(_) | :heartbeat(_) | :alive(_) => true
+  }
 }
 
 type Outbox { from: Server, envelopes: List<Envelope> = [] }
@@ -73,6 +135,10 @@ fn Outbox.send(edit self, to: Server, take message: Message) {
 }
 
 fn Outbox.ask(edit self, canvass: Canvass, message: Message) {
+  claim every envelope in @envelopes {
+    (old @envelopes).has(envelope) or envelope.message == message
+  }
+
   for server in canvass.awaited.keys().sorted() { @send(server, message) }
 }
 
@@ -84,6 +150,8 @@ pub fn Node.new(
   heartbeat_period: Duration,
   seed: u64,
 ) -> Node {
+  claim result.id == id and identical(result.quorums, quorums) and result.heard.is_empty()
+
   var node = Node {
     id,
     size: round_trips.size,
@@ -111,7 +179,11 @@ pub fn Node.restart(edit self, now: Duration) {
 
 pub fn Node.is_leading(self) -> Bool { @role is :leading(_) }
 
-pub fn Node.take_outbox(edit self) -> List<Envelope> { replace(edit @outbox.envelopes, []) }
+pub fn Node.take_outbox(edit self) -> List<Envelope> {
+  claim every envelope in result { has_said(envelope.message, @acceptor, @proposer, @learner) }
+
+  replace(edit @outbox.envelopes, [])
+}
 
 // Asks an election quorum to make this server the leader.
 pub fn Node.campaign(edit self, now: Duration) {
@@ -133,7 +205,9 @@ pub fn Node.submit(edit self, command: Int, now: Duration) {
 
 pub fn Node.receive(edit self, from: Server, message: Message, now: Duration) {
   proved require if message is :promise(promise) { @proposer.can_be_sent(promise) }
+  claim identical(@heard, old @heard + [message])
 
+  @heard = proof_only(@heard + [message])
   @peers.heard_from(from)
   match message {
     :poll(started_at) => if @has_lost_leader(now) { @outbox.send(from, :support(started_at)) }
@@ -192,11 +266,19 @@ pub fn Node.tick(edit self, now: Duration) {
       if now >= leadership.next_heartbeat {
         leadership.next_heartbeat = now + @heartbeat_period
         for server in 0..@size {
+          invariant every envelope in @outbox.envelopes {
+            has_said(envelope.message, @acceptor, @proposer, @learner)
+          }
+
           if server != @id { @outbox.send(server, :heartbeat(@proposer.ballot)) }
         }
       }
 
       for _, edit write in leadership.writes {
+        invariant every envelope in @outbox.envelopes {
+          has_said(envelope.message, @acceptor, @proposer, @learner)
+        }
+
         if now < write.canvass.deadline { continue }
         @peers.widen(edit write.canvass, @quorums.write, now)
         @outbox.ask(write.canvass, :propose(write.proposal))
@@ -260,7 +342,7 @@ fn Node.count_support(edit self, from: Server, started_at: Duration, now: Durati
 }
 
 fn Node.count_promise(edit self, promise: Promise, now: Duration) {
-  proved require @proposer.can_be_sent(promise)
+  proved require @heard.has(:promise(promise)) and @proposer.can_be_sent(promise)
 
   :electing(election) = edit @role else return
   if promise.prepare != election.prepare { return }
@@ -271,6 +353,8 @@ fn Node.count_promise(edit self, promise: Promise, now: Duration) {
 
 // Finishes each slot that an earlier leader may have started.
 fn Node.lead(edit self, now: Duration) {
+  proved require @proposer.phase == :elected
+
   first_slot = @proposer.first_slot
   next_slot = if @proposer.latest.keys().max() is some(last) { last + 1 } else { first_slot }
   @role = :leading(Leadership { next_slot, next_heartbeat: now })
@@ -289,6 +373,8 @@ fn Node.write(edit self, slot: Slot, entry: Entry, now: Duration) {
 }
 
 fn Node.count_acceptance(edit self, acceptance: Acceptance) {
+  proved require @heard.has(:accepted(acceptance))
+
   :leading(leadership) = edit @role else return
   slot = acceptance.proposal.slot
   edit write = leadership.writes.get(slot) else return

@@ -166,3 +166,14 @@ test "a restart ends a leadership, and keeps the promises, the votes and the log
   bench.elect(8)
   expect bench.nodes[8].log.commands == [7]
 }
+
+test "a server that restarts never uses a ballot again, even one that nobody heard of" {
+  var bench = Bench()
+  bench.nodes[0].campaign(0s)
+  first_ballot = bench.nodes[0].proposer.ballot
+  bench.settle(deaf: [0, 3, 6])
+
+  bench.nodes[0].restart(0s)
+  bench.elect(0)
+  expect bench.nodes[0].is_leading() and bench.nodes[0].proposer.ballot > first_ballot
+}
