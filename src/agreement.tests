@@ -1,36 +1,36 @@
 import ./overlap
-import ./paxos { no_ballot }
 import ./shapes { any_column, any_row }
 
-fn System.elect(edit self, server: Server, rival: Ballot, voters: [Server]) -> Ballot {
-  prepare = @campaign(server, rival, 0)
-  for voter in voters {
-    @deliver_prepare(voter, prepare)
-    @deliver_promise(server, @promises.size - 1)
+// Delivers messages among these servers until none is left, and loses all the others.
+fn System.settle(edit self, among: [Server]) {
+  loop {
+    var mail = List<Envelope>()
+    for server in among { mail.append(@take_outbox(server)) }
+    if mail.is_empty() { return }
+    for envelope in mail {
+      if among.has(envelope.to) { @act(envelope.to, :receive(envelope), 0s) }
+    }
   }
-
-  prepare.ballot
 }
 
-fn System.write(edit self, server: Server, entry: Entry, writers: [Server]) {
-  @propose(server, 0, entry)
-  for writer in writers {
-    @deliver_proposal(writer, @proposals.size - 1)
-    @deliver_acceptance(server, @acceptances.size - 1)
+fn System.lead(edit self, server: Server, command: Int, among: [Server]) {
+  steps: List<Stimulus> = [:campaign, :submit(command), :tick]
+  for stimulus in steps {
+    @act(server, stimulus, 0s)
+    @settle(among)
   }
 }
 
 // The proof would be empty if its steps could never reach a decision.
-test "a second leader, who shares one server with the first, decides the first one's entry" {
-  var system = System(overlap.check(any_column(), any_row()), 9)
-  first = system.elect(0, no_ballot, [0, 3, 6])
-  system.write(0, :command(1), [0, 1, 2])
-  _ = system.elect(8, first, [2, 5, 8])
-  system.write(8, :command(2), [6, 7, 8])
-  system.announce(8, 0)
-  system.deliver_decision(4, 0)
+test "a second leader, who shares one server with the first one's write, decides that entry" {
+  round_trips = List.filled_by(9, from => List.filled_by(9, to => 1ms * (to - from).abs()))
+  var system = System(overlap.check(any_column(), any_row()), round_trips, 50ms, 1)
+  system.lead(0, 1, among: [0, 1, 2, 3, 6])
+  system.lead(8, 2, among: [2, 4, 5, 6, 7, 8])
 
   for server in [0, 4, 8] {
-    expect system.learners[server].decided.get(0)?.entry == :command(1)
+    expect system.nodes[server].learner.decided.get(0)?.entry == :command(1)
   }
+
+  expect system.nodes[0].log.commands == [1] and system.nodes[4].log.commands == [1, 2]
 }

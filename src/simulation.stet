@@ -1,10 +1,11 @@
 // Runs a node for each server on the simulated network, with clients that offer them commands.
 // The same scenario always has the same outcome.
 import random
+import ./agreement { Stimulus, System }
 import ./cluster { Cluster }
 import ./formula { Server }
 import ./network { Conditions }
-import ./node { Envelope, Node }
+import ./node { Envelope }
 import ./overlap { Quorums }
 
 const min_heartbeat_period = 50ms
@@ -46,7 +47,7 @@ fn is_earlier(a: Event, b: Event) -> Bool { (a.at, a.number) < (b.at, b.number) 
 type Simulation {
   cluster: Cluster,
   scenario: Scenario,
-  nodes: List<Node>,
+  system: System,
   rng: random.Rng,
   now: Duration = 0s,
   events: Heap<Event> = Heap(),
@@ -55,6 +56,12 @@ type Simulation {
   command_count: Int = 0,
   uncommitted: Map<Int, Duration> = Map(),  // when each of these commands was offered
   outcome: Outcome,
+}
+  // The network delivers only what a node has sent, which is all that agreement asks of it.
+  claim every event in @events.items() { is_possible(event.action, @system) }
+
+spec fn is_possible(action: Action, system: System) -> Bool {
+  if action is :deliver(envelope) { system.sent.has(envelope) }
 }
 
 // Long enough for a heartbeat to be answered from the farthest room before the next is sent.
@@ -72,15 +79,12 @@ pub fn run(cluster: Cluster, quorums: Quorums, scenario: Scenario) -> Outcome {
 
 fn Simulation.new(cluster: Cluster, quorums: Quorums, scenario: Scenario) -> Simulation {
   size = cluster.machines.size
-  nodes = List.filled_by(size, id => {
-    round_trips = List.filled_by(size, to => cluster.round_trip(id, to))
-    Node(id, quorums, round_trips, heartbeat_period(cluster), scenario.seed)
-  })
-
+  round_trips =
+    List.filled_by(size, from => List.filled_by(size, to => cluster.round_trip(from, to)))
   var simulation = Simulation {
     cluster,
     scenario,
-    nodes,
+    system: System(quorums, round_trips, heartbeat_period(cluster), scenario.seed),
     rng: random.stream(scenario.seed, size),  // The nodes have the streams before this one.
     outcome: Outcome { waiting_clients: scenario.clients },
   }
@@ -91,8 +95,9 @@ fn Simulation.new(cluster: Cluster, quorums: Quorums, scenario: Scenario) -> Sim
     }
   }
 
+  // Nothing is due yet, so a tick only sets a node's alarm.
   for server in 0..size {
-    simulation.step(server, node => if server == scenario.first_leader { node.campaign(0s) })
+    simulation.step(server, if server == scenario.first_leader { :campaign } else { :tick })
   }
 
   simulation
@@ -109,42 +114,48 @@ fn Simulation.run_to_end(edit self) {
 }
 
 fn Simulation.schedule(edit self, at: Duration, take action: Action) {
+  proved require is_possible(action, @system)
+
   @events.push(Event { at, number: @event_count, action }, is_earlier)
   @event_count += 1
 }
 
 fn Simulation.perform(edit self, action: Action) {
+  proved require is_possible(action, @system)
+
   now = @now
   match action {
     :deliver(envelope) => if not @scenario.conditions.is_cut(envelope.from, envelope.to, now) {
-      @step(envelope.to, node => node.receive(envelope.from, envelope.message, now))
+      @step(envelope.to, :receive(envelope))
     }
     :wake(server) => if @alarms.get(server) == now {
       _ = @alarms.swap_remove(server)
-      @step(server, node => node.tick(now))
+      @step(server, :tick)
     }
-    :restart(server) => @step(server, node => node.restart(now))
+    :restart(server) => @step(server, :restart)
     :offer => {
       command = @command_count
       @command_count += 1
       @uncommitted[command] = now
-      for server in 0..@nodes.size { @step(server, node => node.submit(command, now)) }
+      for server in 0..@system.nodes.size { @step(server, :submit(command)) }
     }
   }
 }
 
 // Lets a node act, unless it's down, and deals with all that comes of that.
-fn Simulation.step(edit self, server: Server, act: fn(edit Node)) {
+fn Simulation.step(edit self, server: Server, stimulus: Stimulus) {
+  proved require @system.allows(stimulus)
+
   if @scenario.conditions.is_down(server, @now) { return }
-  was_leading = @nodes[server].is_leading()
-  old_log_size = @nodes[server].log.commands.size
-  act(edit @nodes[server])
+  was_leading = @system.nodes[server].is_leading()
+  old_log_size = @system.nodes[server].log.commands.size
+  @system.act(server, stimulus, @now)
 
   @record_commits(server, old_log_size)
-  if @nodes[server].is_leading() and not was_leading { @welcome_leader(server) }
-  for envelope in @nodes[server].take_outbox() { @send(envelope) }
+  if @system.nodes[server].is_leading() and not was_leading { @welcome_leader(server) }
+  for envelope in @system.take_outbox(server) { @send(envelope) }
 
-  deadline = @nodes[server].deadline()
+  deadline = @system.nodes[server].deadline()
   if not (@alarms.get(server) is some(alarm) and alarm <= deadline) {
     @alarms[server] = deadline
     @schedule(deadline, :wake(server))
@@ -152,6 +163,8 @@ fn Simulation.step(edit self, server: Server, act: fn(edit Node)) {
 }
 
 fn Simulation.send(edit self, envelope: Envelope) {
+  proved require @system.sent.has(envelope)
+
   if envelope.from != envelope.to and envelope.message is :propose(_) | :accepted(_) {
     @outcome.write_messages += 1
   }
@@ -166,13 +179,13 @@ fn Simulation.welcome_leader(edit self, leader: Server) {
   }
 
   @outcome.victories.push(Victory { leader, at: @now })
-  for command in @uncommitted.keys().sorted() { @nodes[leader].submit(command, @now) }
+  for command in @uncommitted.keys().sorted() { @system.act(leader, :submit(command), @now) }
 }
 
 // A command is committed when the first log takes it. Each other log is checked against that.
 fn Simulation.record_commits(edit self, server: Server, first_index: Size) {
-  for index in first_index..@nodes[server].log.commands.size {
-    command = @nodes[server].log.commands[index]
+  for index in first_index..@system.nodes[server].log.commands.size {
+    command = @system.nodes[server].log.commands[index]
     if @outcome.commits.get(index) is some(commit) {
       if commit.command != command { panic("two servers' logs disagree") }
       continue

@@ -116,7 +116,8 @@ fn panic_in_rest_of(simulation: Simulation) -> Text? {
 test "a run stops if a server's log differs from the first one, in any place" {
   var simulation = simulation_with(any_column(), any_row(), calm())
   _ = simulation.run_until(50ms)
-  expect simulation.nodes[0].log.commands == [0, 1, 2] and simulation.nodes[8].log.commands == []
+  expect simulation.system.nodes[0].log.commands == [0, 1, 2]
+    and simulation.system.nodes[8].log.commands == []
   expect panic_in_rest_of(simulation) is none
 
   simulation.outcome.commits[each(0..3)].command = 99
@@ -126,7 +127,7 @@ test "a run stops if a server's log differs from the first one, in any place" {
 test "a run stops if a log has a command that no client offered" {
   var simulation = simulation_with(any_column(), any_row(), calm())
   _ = simulation.run_until(50ms)
-  simulation.step(0, node => node.submit(99, 50ms))
+  simulation.step(0, :submit(99))
   expect panic_in_rest_of(simulation) == "a log has a command that nobody awaits"
 }
 
@@ -169,7 +170,7 @@ test "after any storm, on any shape of quorum, every log has every command once"
   expect commands.sorted() == List.filled_by(simulation.command_count, n => Int(n))
 
   give_up = simulation.now + 10s
-  while simulation.nodes.any(node => node.log.commands != commands) {
+  while simulation.system.nodes.any(node => node.log.commands != commands) {
     event = simulation.events.pop(is_earlier) else panic("a live node always has an alarm")
     expect event.at < give_up
     simulation.now = event.at
