@@ -177,3 +177,148 @@ test "a server that restarts never uses a ballot again, even one that nobody hea
   bench.elect(0)
   expect bench.nodes[0].is_leading() and bench.nodes[0].proposer.ballot > first_ballot
 }
+
+fn Bench.answers(edit self, server: Server, from: Server, message: Message) -> List<Message> {
+  @nodes[server].receive(from, message, @now)
+  @nodes[server].take_outbox().map(envelope => envelope.message)
+}
+
+fn Bench.supports_a_poll(edit self, server: Server) -> Bool {
+  @answers(server, 8, :poll(1ms)) == [:support(1ms)]
+}
+
+test "a follower supports a poll after three silent heartbeat periods, and a leader never does" {
+  var bench = Bench()
+  bench.elect(0)
+  bench.now = 150ms - 1us
+  expect not bench.supports_a_poll(4)
+
+  bench.now = 150ms
+  expect bench.supports_a_poll(4) and not bench.supports_a_poll(0)
+
+  bench.nodes[4].campaign(bench.now)
+  bench.collect()
+  expect not bench.supports_a_poll(4)
+}
+
+test "support for an earlier poll doesn't count" {
+  var bench = Bench()
+  bench.wake(4)
+  bench.collect()
+  for from in [1, 4, 7] {
+    expect bench.answers(4, from, :support(bench.now - 1us)) == []
+  }
+
+  for from in [1, 1, 4] { expect bench.answers(4, from, :support(bench.now)) == [] }
+  expect bench.answers(4, 7, :support(bench.now)).first() is some(:prepare(_))
+}
+
+test "a refusal deposes a leader only with a higher ballot, which its next campaign outbids" {
+  var bench = Bench()
+  bench.elect(0)
+  for stale in [no_ballot, bench.nodes[0].proposer.ballot] {
+    expect bench.answers(0, 3, :outbid(stale)) == [] and bench.nodes[0].is_leading()
+  }
+
+  higher = Ballot { round: 7, owner: 8 }
+  expect bench.answers(0, 3, :outbid(higher)) == [] and not bench.nodes[0].is_leading()
+  bench.nodes[0].campaign(0s)
+  expect bench.nodes[0].proposer.ballot > higher
+}
+
+test "a candidate refuses the old leader's heartbeat, even before it has its own promise" {
+  var bench = Bench()
+  bench.elect(0)
+  bench.nodes[4].campaign(0s)
+  bench.collect()
+  expect bench.answers(4, 0, :heartbeat(bench.nodes[0].proposer.ballot))
+    == [:outbid(bench.nodes[4].proposer.ballot)]
+}
+
+test "a promise to an earlier campaign doesn't stop a request from going out again" {
+  var bench = Bench()
+  bench.nodes[0].campaign(0s)
+  earlier = Prepare { ballot: bench.nodes[0].proposer.ballot, first_slot: 0 }
+  bench.nodes[0].campaign(0s)
+  bench.settle(deaf: [3])
+  _ = bench.answers(0, 3, :promise(Promise { from: 3, prepare: earlier, votes: Map() }))
+
+  bench.wake(0)
+  expect bench.recipients() == [1, 3, 4, 7]
+}
+
+test "an acceptance of another proposal doesn't stop a write from going out again" {
+  var bench = Bench()
+  bench.elect(0)
+  bench.nodes[0].submit(7, 0s)
+  bench.settle(deaf: [2])
+  proposal = Proposal { ballot: no_ballot, slot: 0, entry: :command(7) }
+  _ = bench.answers(0, 2, :accepted(Acceptance { from: 2, proposal }))
+
+  bench.wake(0)
+  expect bench.recipients() == [2, 3, 4, 5] and bench.nodes[0].log.commands == []
+}
+
+test "each write widens at its own deadline" {
+  var bench = Bench()
+  bench.elect(0)
+  for command in 0..3 { bench.nodes[0].submit(command, 1ms * command) }
+  bench.settle(deaf: [2])
+
+  for slot in 0..3 {
+    bench.wake(0)
+    expect bench.now == 4ms + 1ms * slot and bench.recipients() == [2, 3, 4, 5]
+    expect bench.mail.all(mail => mail.message is :propose(proposal) and proposal.slot == slot)
+    bench.settle(deaf: [2, 3])
+  }
+}
+
+test "a command that's in the log isn't written again" {
+  var bench = Bench()
+  bench.elect(0)
+  bench.nodes[0].submit(7, 0s)
+  bench.settle()
+  bench.nodes[0].submit(7, 0s)
+  expect bench.recipients() == []
+}
+
+// Server 0 leads, has found 3 silent, and has a write that 2 never answers.
+fn troubled_bench() -> Bench {
+  var bench = Bench()
+  bench.nodes[0].campaign(0s)
+  bench.settle(deaf: [3])
+  bench.wake(0)
+  bench.settle(deaf: [3])
+  bench.nodes[0].submit(7, bench.now)
+  bench.settle(deaf: [2])
+  bench
+}
+
+test "a restart forgets an election, a write's replies, and who was silent" {
+  var bench = troubled_bench()
+  expect bench.nodes[0].is_leading() and bench.nodes[0].learner.tallies.size == 1
+
+  bench.nodes[0].restart(bench.now)
+  expect bench.nodes[0].proposer.phase == :idle and bench.nodes[0].learner.tallies.is_empty()
+  bench.nodes[0].campaign(bench.now)
+  expect bench.recipients() == [0, 3, 6]
+}
+
+test "a restart forgets the leader, and any ballot that wasn't promised" {
+  var bench = Bench()
+  bench.elect(0)
+  _ = bench.answers(3, 8, :heartbeat(Ballot { round: 7, owner: 8 }))
+  expect not bench.supports_a_poll(3)
+
+  bench.nodes[3].restart(0s)
+  expect bench.supports_a_poll(3)
+  bench.nodes[3].campaign(0s)
+  expect bench.nodes[3].proposer.ballot == Ballot { round: 2, owner: 3 }
+}
+
+test "a poll starts with the quickest quorum, whoever was silent before" {
+  var bench = troubled_bench()
+  _ = bench.answers(0, 8, :outbid(Ballot { round: 7, owner: 8 }))
+  bench.wake(0)
+  expect bench.recipients() == [0, 3, 6]
+}
