@@ -88,6 +88,20 @@ test "a mistake in the rooms is reported where it is" {
   expect problem(text) == expected
 }
 
+test "the ends of each range are accepted" {
+  expect election_of("at_least(1, east)") == :at_least(1, first_servers(3))
+  expect election_of("at_least(3, east)") == :at_least(3, first_servers(3))
+  for time in ["1us", "365d"] {
+    expect problem("room r = a, b\nround_trip r r = {time}\nelection = a\nwrite = a") == "none"
+  }
+}
+
+test "a formula nests at most 1,000 deep" {
+  (depth, expected) = each((1000, "none"), (1001, "3:4013: the formula is nested too deeply"))
+  formula = "all(".repeat(depth) + "a" + ")".repeat(depth)
+  expect problem("room r = a\nelection = a\nwrite = {formula}") == expected
+}
+
 test "runaway nesting is refused" {
   expect problem("write = " + "all(".repeat(100_000)).ends_with("the formula is nested too deeply")
 }

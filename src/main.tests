@@ -145,6 +145,7 @@ test "report lists the pairs of rooms that stop progress" with scenarios {
     expect stops.map(line => line.cut_text("  ").0)
       == ["east + west", "east + annex", "west + annex"]
     expect not report.contains("--max-down")
+    expect run_command("report nested --max-down 2").stdout == report
   })
 }
 

@@ -1,12 +1,12 @@
 import runtime
 import sim
 import tasks
-import ./formula { Formula, all_of, majority_of }
-import ./network { Outage }
+import ./formula { Formula, all_of, any_of, majority_of }
+import ./network { Outage, OutageKind }
 import ./overlap
 import ./shapes {
   any_column, any_row, cluster_with, dual, first_servers, majority_of_majorities, random_formula,
-  servers, set_of_bits,
+  row, servers, set_of_bits,
 }
 
 fn calm(outages: [Outage] = []) -> Scenario {
@@ -58,6 +58,34 @@ test "another room takes over from a leader's room that fails" {
 test "with every server down, the run ends with its clients waiting" {
   outage = Outage { kind: :down, servers: set_of_bits(511), from: 0s, until: none }
   expect run_with(any_column(), any_row(), calm([outage])) == Outcome { waiting_clients: 1 }
+}
+
+test "a leader that was down has to be elected again, and one that was cut off doesn't" {
+  (kind, victories) = each((OutageKind.down, 2), (OutageKind.cut, 1))
+  outage = Outage { kind, servers: Set.of([0]), from: 500ms, until: 520ms }
+  outcome = run_with(any_column(), any_row(), calm([outage]))
+  expect outcome.victories.size == victories and outcome.waiting_clients == 0
+}
+
+test "a run stalls once a command has waited 200 heartbeat periods past the end" {
+  // The write's row is back at this time, and a retry takes at most 100 ms to find it.
+  (until, waiting_clients) = each((11850ms, 0), (12s, 1))
+  outage = Outage { kind: :down, servers: Set.of([1]), from: 1s, until }
+  expect run_with(any_of(row(0)), all_of(row(0)), calm([outage])).waiting_clients == waiting_clients
+}
+
+test "no command is offered once the time is up" {
+  // The election takes 20 ms, the commit 0.4 ms, and the pause 10 ms.
+  (length, commits) = each((30400us, 1), (30401us, 2))
+  expect run_with(any_column(), any_row(), Scenario { ..calm(), length }).commits.size == commits
+}
+
+test "a heartbeat period is 50 ms, or twice the longest round trip" {
+  var cluster = cluster_with(any_column(), any_row())
+  expect heartbeat_period(cluster) == 50ms
+
+  for rooms in [(0, 2), (2, 0)] { cluster.round_trips[rooms] = 26ms }
+  expect heartbeat_period(cluster) == 52ms
 }
 
 // Runs the events that are due before `end`, and returns the messages that were handed over.
