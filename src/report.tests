@@ -1,4 +1,7 @@
+import random
+import ./cluster { Machine }
 import ./cluster_file
+import ./shapes { dual, random_formula }
 
 // Five rooms of two servers, in which only the first server votes and the second is far from it.
 // The distances all differ, so the times show where a trial has put the leader.
@@ -37,4 +40,50 @@ test "the leader is the first server of the first room that survives, or that fa
 
     if leader != victim { expect in_ms(times.longest) != pause }
   }
+}
+
+// Two to four rooms of one to four servers, at distances from 1 µs to 900 ms in any pattern.
+fn random_cluster(edit rng: random.Rng) -> Cluster {
+  rooms = List.filled_by(2 + rng.below(3), room => "r{room}")
+  var machines = List<Machine>(), round_trips = Map<(Room, Room), Duration>()
+  for room in 0..rooms.size {
+    for _ in 0..=rng.below(4) { machines.push(Machine { name: "s{machines.size}", room }) }
+    for other in 0..=room {
+      time = 1us * (rng.between(1, 9) * 10.pow(rng.below(6)))
+      round_trips[(room, other)] = time
+      round_trips[(other, room)] = time
+    }
+  }
+
+  election = random_formula(edit rng, machines.size, 3)
+  Cluster { rooms, machines, round_trips, election, write: dual(election) }
+}
+
+test "on any cluster, a row's verdict and its stalls are what the survivors allow" (seed: u32) {
+  set_time_limit(120s)
+  var rng = random.new(seed)
+  cluster = random_cluster(edit rng)
+  choices = combinations(cluster.rooms.size, cluster.rooms.size - 1)
+  failed = choices[rng.below(choices.size)]
+
+  var survivors = Set<Size>()
+  for server, machine in cluster.machines {
+    if not failed.has(machine.room) { survivors.add(server) }
+  }
+
+  can_write = cluster.write.is_met_by(survivors)
+  can_elect = cluster.election.is_met_by(survivors)
+  design = Design { name: "yours", quorums: overlap.check(cluster.election, cluster.write) }
+  row = failure_row(cluster, design, failed)
+  expect row[2]
+    == if not can_write {
+      "stops"
+    } else if can_elect {
+      "goes on"
+    } else {
+      "while the leader lives"
+    }
+
+  expect (row[3] != "stalls") == can_write
+  expect (row[4] != "stalls") == (can_write and can_elect)
 }
