@@ -106,6 +106,7 @@ pub proof fn servers_agree(system: System, first: Server, second: Server, slot: 
     one.entry == other.entry
   }
 
+  // Both decisions were chosen, so the later one has kept the earlier one's entry.
   decisions_have_a_write_quorum(system, first)
   decisions_have_a_write_quorum(system, second)
   if system.nodes[first].learner.decided.get(slot) is some(one)

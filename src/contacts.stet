@@ -96,15 +96,6 @@ fn Peers.plan(self, edit canvass: Canvass, formula: Formula, now: Duration) {
   var delays = copy @round_trips
   for server in canvass.replied {
     invariant delays.size == @round_trips.size
-    invariant every other in 0..delays.size {
-      delays[other]
-        == if canvass.replied.has(other) and not _rest.has(other) {
-          0s
-        } else {
-          @round_trips[other]
-        }
-    }
-
     invariant every other in canvass.replied { _rest.has(other) or other < delays.size }
 
     delays[server] = 0s

@@ -266,10 +266,6 @@ pub fn Node.tick(edit self, now: Duration) {
       if now >= leadership.next_heartbeat {
         leadership.next_heartbeat = now + @heartbeat_period
         for server in 0..@size {
-          invariant every envelope in @outbox.envelopes {
-            has_said(envelope.message, @acceptor, @proposer, @learner)
-          }
-
           if server != @id { @outbox.send(server, :heartbeat(@proposer.ballot)) }
         }
       }

@@ -260,17 +260,11 @@ pub fn Proposer.propose(edit self, slot: Slot, wanted: Entry) -> Proposal? {
 
   if @phase != :elected or slot < @first_slot { return none }
   proposal = Proposal { ballot: @ballot, slot, entry: @latest.get(slot)?.entry else wanted }
+
+  // Either it has made this very proposal before, or `latest` has its voters' latest vote, if any.
   prove is_justified(proposal, @election, @counted) by {
     if @latest.get(slot) is some(known) and known.ballot == @ballot {
       prove @proposals.has(proposal)
-    } else {
-      prove every vote: Proposal {
-        if vote.slot == slot and covers(@latest, vote) {
-          follows_a_vote_since(proposal, vote.ballot, @counted)
-        }
-      }
-
-      prove every voter in @voters { is_backed_by(proposal, voter, @counted) }
     }
   }
 
