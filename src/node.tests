@@ -173,7 +173,9 @@ test "a server that restarts never uses a ballot again, even one that nobody hea
   first_ballot = bench.nodes[0].proposer.ballot
   bench.settle(deaf: [0, 3, 6])
 
-  bench.nodes[0].restart(0s)
+  for _ in 0..each(1, 2) { bench.nodes[0].restart(0s) }
+  expect bench.nodes[0].proposer.ballot == first_ballot
+
   bench.elect(0)
   expect bench.nodes[0].is_leading() and bench.nodes[0].proposer.ballot > first_ballot
 }
