@@ -18,14 +18,17 @@
 6. A room failure is reported as stopping progress exactly when it does.
 
 ## Other rules
-- A reply is missing after twice the round trip of the chosen set's slowest server, and at least 1 ms.
-  The request then goes again to the late servers, and to the quickest that can stand in for them.
-- Everyone is asked from the fourth try on, or as soon as the servers that still answer aren't a quorum.
-- A server that missed a reply is avoided until it's heard from again.
+- A reply is missing after twice the round trip of the slowest chosen server that hadn't yet replied, and
+  at least 1 ms. The request then goes again to the late servers, and to the quickest that can stand in
+  for them.
+- Once everyone is being asked, the wait between tries doubles up to 100 ms, but is never less than above.
+- A server that missed a reply is marked silent until it's heard from again, or until the server that
+  asked it restarts or starts a poll.
 - A leader sends a heartbeat every 50 ms, or twice the longest round trip if that's more. Followers learn
   of decisions by answering it.
 - A follower seeks election after 5 to 10 silent heartbeat periods, and campaigns only if an election
-  quorum has lost the leader too. The first leader skips that poll, so the report's Election leaves it out.
+  quorum hasn't heard from a leader for 3, or since restarting. The first leader skips that poll, so the
+  report's Election leaves it out.
 - A server that comes back keeps its promises, votes, last ballot and decisions, and nothing else.
 - A client always finds the leader, and offers its waiting command again to each new one.
 - A run has stalled if a command is still waiting 200 heartbeat periods after `--for` is up. It still

@@ -85,27 +85,47 @@ network alone, with no disk writes.
 ## What's proved
 
 - Formulas are refused exactly when they allow an election quorum and a write quorum with no common
-  server, and the example is such a pair (src/overlap.stet).
-- Nobody is elected, and nothing is decided, unless servers that satisfy the formula have really
-  replied. A repeated reply adds nothing (src/paxos.stet, src/agreement.stet).
-- Servers that run the Paxos roles never decide different entries for a slot, and never change a
-  decision, however messages are lost, repeated or reordered, and whoever restarts with its disk
-  intact (src/agreement.stet).
-- A server's log only grows, and never has a command twice (src/command_log.stet).
-- The set that's chosen as quickest is a quorum of the available servers, and no other such quorum
-  would answer sooner (src/quickest.stet).
+  server. The example is such a pair, with no server to spare (src/overlap.stet).
+- Nobody leads, and nothing is decided, unless servers that satisfy the formula have really promised
+  or accepted. A repeated reply adds nothing (src/paxos.stet, src/agreement.stet).
+- No two servers decide different entries for a slot, and of any two logs, one is the start of the
+  other. That holds however messages are lost, repeated or reordered, and whoever restarts. It's
+  proved of the nodes that the program runs, and the simulated network is proved to hand them only
+  messages that a node has sent (src/agreement.stet, src/node.stet, src/simulation.stet).
+- A server's log only grows, and never has a command twice. A restart never takes back a ballot, a
+  promise, a vote or a decision (src/command_log.stet, src/node.stet).
+- A request's first three tries each choose a quorum with no server to spare, from the servers that
+  have replied or aren't marked silent. No other such quorum would answer sooner, counting the
+  replies so far as free. Those that were late are marked silent, and still awaited. If there's no
+  such quorum, and from the fourth try on, all who haven't replied are chosen (src/contacts.stet,
+  src/quickest.stet).
 - A room failure is classed as "stops" exactly when no write quorum survives it, and as "goes on"
   exactly when both kinds of quorum do (src/room_failures.stet).
 
+### Where the proofs stop
+
+- They start from the formulas as they were read, and end before anything is printed.
+- They say what a node may never do, and not that it gets anything done. They don't rule out a panic
+  or a run that never ends.
+- There's no real disk. A restart keeps what a disk would hold, and so assumes that each promise and
+  vote was safely stored before it was sent.
+
+## What's checked as it runs
+
+Every simulated run panics if a server's log differs from the commits that it has recorded, or has
+a command that no client was waiting for. Tests show that both checks fire.
+
 ## What's only tested
 
-- Reading the cluster file, and all that's printed.
-- The node (src/node.stet), which connects the proved roles to each other, to the log and to timers.
-  Every simulated run also checks each server's log against the others', and panics if they differ.
-- Which servers count as available, and how the contacted set widens.
-- That commands do commit once faults end, and that a simulated failure stalls just when the formulas
-  say so. Both are tried on random formulas.
-- That an example or a chosen quorum has no server to spare.
+- Reading the cluster file and the options, including the counts that `all`, `any` and `majority`
+  stand for, and all that's printed.
+- That a node sends each request to the servers that were chosen, and notes their replies. So are
+  its timers, heartbeats and polls, and what a restart forgets.
+- That the simulated network really loses, repeats, delays and cuts off messages as it's asked to.
+- That commands do commit once faults end, and reach every log. This is tried on random formulas
+  under random faults.
+- Which failures the report lists, where it puts the leader, and its times. That a row stalls just
+  when the formulas say so is tried on random rooms, distances and formulas.
 
 ## Sizes
 
