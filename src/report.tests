@@ -1,7 +1,7 @@
 import random
 import ./cluster { Machine }
 import ./cluster_file
-import ./shapes { dual, random_formula }
+import ./shapes { dual, random_formula, three_rooms }
 
 // Five rooms of two servers, in which only the first server votes and the second is far from it.
 // The distances all differ, so the times show where a trial has put the leader.
@@ -86,4 +86,13 @@ test "on any cluster, a row's verdict and its stalls are what the survivors allo
 
   expect (row[3] != "stalls") == can_write
   expect (row[4] != "stalls") == (can_write and can_elect)
+}
+
+test "a report ends, even on the longest round trip that a file may give" {
+  rooms = three_rooms.replace("24ms", "365d")
+  cluster = cluster_file.parse("{rooms}election = any(e1, w1)\nwrite = all(e1, w1)")
+  report = compare(cluster, overlap.check(cluster.election, cluster.write), 1)
+  expect report.lines().any(line => {
+    line.words().list() == ["west", "yours", "stops", "stalls", "stalls"]
+  })
 }
