@@ -88,14 +88,18 @@ test "a heartbeat period is 50 ms, or twice the longest round trip" {
   expect heartbeat_period(cluster) == 52ms
 }
 
+fn Simulation.run_next(edit self) -> Action {
+  event = @events.pop(is_earlier) else panic("a live node always has an alarm")
+  @now = event.at
+  @perform(event.action)
+  event.action
+}
+
 // Runs the events that are due before `end`, and returns the messages that were handed over.
 fn Simulation.run_until(edit self, end: Duration) -> List<Envelope> {
   var delivered = List<Envelope>()
   while @events.peek() is some(next) and next.at < end {
-    event = @events.pop(is_earlier) else panic("it was just seen")
-    if event.action is :deliver(envelope) { delivered.push(envelope) }
-    @now = event.at
-    @perform(event.action)
+    if @run_next() is :deliver(envelope) { delivered.push(envelope) }
   }
 
   delivered
@@ -199,10 +203,38 @@ test "after any storm, on any shape of quorum, every log has every command once"
 
   give_up = simulation.now + 10s
   while simulation.system.nodes.any(node => node.log.commands != commands) {
-    event = simulation.events.pop(is_earlier) else panic("a live node always has an alarm")
-    expect event.at < give_up
-    simulation.now = event.at
-    simulation.perform(event.action)
+    _ = simulation.run_next()
+    expect simulation.now < give_up
+  }
+}
+
+// A trial lasts a fixed number of heartbeat periods, so this bounds the time that a report takes.
+test "nine servers need at most 1,000 events a heartbeat period, at any distances" (seed: u32) {
+  var rng = random.new(seed)
+  election = random_formula(edit rng, 9, 3)
+  var cluster = cluster_with(election, dual(election))
+  for room in 0..3 {
+    for other in 0..=room {
+      time = 1us * 10.pow(rng.below(14))  // up to 116 days
+      cluster.round_trips[(room, other)] = time
+      cluster.round_trips[(other, room)] = time
+    }
+  }
+
+  beat = heartbeat_period(cluster)
+  outage = Outage {
+    kind: if rng.chance(0.5) { :down } else { :cut },
+    servers: set_of_bits(rng.below(511)),
+    from: beat * rng.below(5),
+    until: none,
+  }
+
+  beats = 20
+  scenario = Scenario { ..calm([outage]), length: beat * beats, pause: beat }
+  var simulation = Simulation(cluster, overlap.check(cluster.election, cluster.write), scenario)
+  while simulation.now < scenario.length {
+    _ = simulation.run_next()
+    expect simulation.event_count <= 1000 * beats
   }
 }
 
