@@ -21,7 +21,8 @@
 - A reply is missing after twice the round trip of the slowest chosen server that hadn't yet replied, and
   at least 1 ms. The request then goes again to the late servers, and to the quickest that can stand in
   for them.
-- Once everyone is being asked, the wait between tries doubles up to 100 ms, but is never less than above.
+- Once everyone is being asked, the wait between tries doubles up to two heartbeat periods, but is never
+  less than above.
 - A server that missed a reply is marked silent until it's heard from again, or until the server that
   asked it restarts or starts a poll.
 - A leader sends a heartbeat every 50 ms, or twice the longest round trip if that's more. Followers learn

@@ -13,12 +13,12 @@ const min_wait = 1ms
 // server at a time, for longer than node.stet lets a poll last.
 const max_narrow_tries = 3
 
-// Once everyone is being asked, the wait between tries doubles up to this.
-const max_backoff = 100ms
-
 // What one server knows about the others.
 pub type Peers {
   round_trips: List<Duration>,
+
+  // Once everyone is being asked, the wait between tries doubles up to this.
+  max_backoff: Duration,
 
   // The servers that have missed a reply, and haven't been heard from since.
   silent: Set<Server> = Set(),
@@ -33,7 +33,9 @@ pub type Canvass {
   pub readonly deadline: Duration = 0s,
 }
 
-pub fn Peers.new(take round_trips: List<Duration>) -> Peers { Peers { round_trips } }
+pub fn Peers.new(take round_trips: List<Duration>, max_backoff: Duration) -> Peers {
+  Peers { round_trips, max_backoff }
+}
 
 pub fn Peers.heard_from(edit self, server: Server) {
   claim every other: Server {
@@ -132,7 +134,7 @@ fn Peers.plan(self, edit canvass: Canvass, formula: Formula, now: Duration) {
     canvass.wait = patience(quorum, delays)
   } else {
     canvass.awaited = everyone.difference(canvass.replied)
-    canvass.wait = max(patience(everyone, delays), min(canvass.wait * 2, max_backoff))
+    canvass.wait = max(patience(everyone, delays), min(canvass.wait * 2, @max_backoff))
   }
 
   canvass.deadline = now + canvass.wait

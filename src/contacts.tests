@@ -2,7 +2,9 @@ import ./formula { all_of, any_of }
 import ./shapes { any_row, majority_of_majorities, servers }
 
 // As seen from server 0.
-fn new_peers() -> Peers { Peers([0s, 400us, 400us, 4ms, 4ms, 4ms, 20ms, 20ms, 20ms]) }
+fn new_peers() -> Peers {
+  Peers([0s, 400us, 400us, 4ms, 4ms, 4ms, 20ms, 20ms, 20ms], max_backoff: 100ms)
+}
 
 test "the quickest quorum is asked first, and given twice its round trip" {
   canvass = new_peers().canvass(majority_of_majorities(), 1s)
@@ -21,7 +23,7 @@ test "widening keeps the replies so far, and adds only what's needed" {
 
 test "a reply that's already here is free, however far it came" {
   formula = any_of([all_of(servers([6, 3])), all_of(servers([6, 1])), all_of(servers([4, 5, 1]))])
-  var peers = Peers([0s, 2ms, 0s, 1ms, 3ms, 3ms, 20ms])
+  var peers = Peers([0s, 2ms, 0s, 1ms, 3ms, 3ms, 20ms], max_backoff: 100ms)
   var canvass = Canvass { awaited: Set.of([3, 6]) }
   canvass.note_reply(6)
 

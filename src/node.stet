@@ -15,6 +15,9 @@ import ./paxos {
 const beats_before_doubt = 3
 const beats_before_poll = 5
 
+// A request that finds no quorum slows down to one try in this many heartbeat periods.
+const beats_of_backoff = 2
+
 pub type Message =
   | poll(started_at: Duration)  // asks whether the receiver has lost its leader too
   | support(started_at: Duration)
@@ -160,7 +163,7 @@ pub fn Node.new(
     acceptor: Acceptor(id),
     proposer: Proposer(id, quorums.election),
     learner: Learner(quorums.write),
-    peers: Peers(round_trips),
+    peers: Peers(round_trips, max_backoff: heartbeat_period * beats_of_backoff),
     outbox: Outbox { from: id },
     rng: random.stream(seed, id),
   }
