@@ -3,6 +3,10 @@ import ./cluster { Machine }
 import ./cluster_file
 import ./shapes { dual, random_formula, three_rooms }
 
+fn own_design(cluster: Cluster) -> Design {
+  Design { name: "yours", quorums: overlap.check(cluster.election, cluster.write) }
+}
+
 // Five rooms of two servers, in which only the first server votes and the second is far from it.
 // The distances all differ, so the times show where a trial has put the leader.
 fn uneven_cluster() -> Cluster {
@@ -73,8 +77,7 @@ test "on any cluster, a row's verdict and its stalls are what the survivors allo
 
   can_write = cluster.write.is_met_by(survivors)
   can_elect = cluster.election.is_met_by(survivors)
-  design = Design { name: "yours", quorums: overlap.check(cluster.election, cluster.write) }
-  row = failure_row(cluster, design, failed)
+  row = failure_row(cluster, own_design(cluster), failed)
   expect row[2]
     == if not can_write {
       "stops"
@@ -95,4 +98,21 @@ test "a report ends, even on the longest round trip that a file may give" {
   expect report.lines().any(line => {
     line.words().list() == ["west", "yours", "stops", "stalls", "stalls"]
   })
+}
+
+test "a round trip within a room of one server doesn't lengthen the pause when a leader dies" {
+  text = """
+    room a = a1
+    room b = b1, b2
+    round_trip a b = 1ms
+    round_trip b b = 1ms
+    election = majority(a, b)
+    write = majority(a, b)
+    """
+  pauses = [text, "{text}\nround_trip a a = 1s"].map(file => {
+    cluster = cluster_file.parse(file)
+    failure_row(cluster, own_design(cluster), [0])[4]
+  })
+
+  expect pauses[0] == pauses[1]
 }
