@@ -116,3 +116,18 @@ test "a round trip within a room of one server doesn't lengthen the pause when a
 
   expect pauses[0] == pauses[1]
 }
+
+test "on any cluster, a report's times depend only on the trips between servers" (seed: u32) {
+  set_time_limit(120s)
+  var rng = random.new(seed)
+  cluster = random_cluster(edit rng)
+  var padded = copy cluster
+  for room in 0..cluster.rooms.size {
+    if cluster.servers_in(room).size == 1 { padded.round_trips[(room, room)] = 10s }
+  }
+
+  failed: List<Room> = [rng.below(cluster.rooms.size)]
+  design = own_design(cluster)
+  expect commit_time_table(padded, [design]) == commit_time_table(cluster, [design])
+  expect failure_row(padded, design, failed) == failure_row(cluster, design, failed)
+}
