@@ -25,8 +25,8 @@
   less than above.
 - A server that missed a reply is marked silent until it's heard from again, or until the server that
   asked it restarts or starts a poll.
-- A leader sends a heartbeat every 50 ms, or twice the longest round trip if that's more. Followers learn
-  of decisions by answering it.
+- A leader sends a heartbeat every 50 ms, or twice the longest round trip between two servers if that's
+  more. Followers learn of decisions by answering it.
 - A follower seeks election after 5 to 10 silent heartbeat periods, and campaigns only if an election
   quorum hasn't heard from a leader for 3, or since restarting. The first leader skips that poll, so the
   report's Election leaves it out.

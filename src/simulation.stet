@@ -64,10 +64,13 @@ spec fn is_possible(action: Action, system: System) -> Bool {
   if action is :deliver(envelope) { system.sent.has(envelope) }
 }
 
-// Long enough for a heartbeat to be answered from the farthest room before the next is sent.
+// Long enough for a heartbeat to be answered from the farthest server before the next is sent.
 pub fn heartbeat_period(cluster: Cluster) -> Duration {
   var period = min_heartbeat_period
-  for _, round_trip in cluster.round_trips { period = max(period, round_trip * 2) }
+  for from in 0..cluster.machines.size {
+    for to in 0..from { period = max(period, cluster.round_trip(from, to) * 2) }
+  }
+
   period
 }
 
