@@ -1,7 +1,7 @@
 import random
-import ./formula { majority_of }
+import ./formula { all_of, any_of, majority_of }
 import ./shapes {
-  any_column, any_row, first_servers, majority_of_majorities, random_formula, set_of_bits,
+  any_column, any_row, first_servers, majority_of_majorities, random_formula, servers, set_of_bits,
 }
 
 fn split_of(election: Formula, write: Formula) -> Split? {
@@ -47,4 +47,17 @@ test "agrees with trying every way to divide the servers" (seed: u32) {
   }
 
   expect (split_of(election, write) is not none) == can_split
+}
+
+// How many pairs of formulas it takes to show that these overlap. Each one stays in memory.
+fn pairs_searched(election: Formula, write: Formula) -> Int {
+  var overlapping = Set<(Formula, Formula)>()
+  expect find_split(election, write, edit overlapping) is none
+  overlapping.size
+}
+
+test "rows against columns are checked without trying each subset" {
+  rows = List.filled_by(8, row => all_of(servers(List.filled_by(8, n => 8 * row + n))))
+  columns = List.filled_by(8, column => all_of(servers(List.filled_by(8, n => 8 * n + column))))
+  expect pairs_searched(any_of(rows), any_of(columns)) <= 2 * 64
 }
