@@ -1,7 +1,8 @@
 import random
 import ./formula { all_of, any_of, majority_of }
 import ./shapes {
-  any_column, any_row, first_servers, majority_of_majorities, random_formula, servers, set_of_bits,
+  any_column, any_row, dual, first_servers, majority_of_majorities, random_formula, servers,
+  set_of_bits,
 }
 
 fn split_of(election: Formula, write: Formula) -> Split? {
@@ -60,4 +61,16 @@ test "rows against columns are checked without trying each subset" {
   rows = List.filled_by(8, row => all_of(servers(List.filled_by(8, n => 8 * row + n))))
   columns = List.filled_by(8, column => all_of(servers(List.filled_by(8, n => 8 * n + column))))
   expect pairs_searched(any_of(rows), any_of(columns)) <= 2 * 64
+}
+
+test "an election that lists its quorums takes a step for each server that it names" (seed: u32) {
+  var rng = random.new(seed), quorums = List<Formula>(), names = 0
+  for _ in 0..=rng.below(8) {
+    quorum = set_of_bits(1 + rng.below(0xffff))
+    quorums.push(all_of(servers(quorum.keys())))
+    names += quorum.size
+  }
+
+  election = any_of(quorums)
+  expect pairs_searched(election, dual(election)) <= names + 1
 }
