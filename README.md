@@ -130,6 +130,7 @@ a command that no client was waiting for. Tests show that both checks fire.
 ## Sizes
 
 A report on nine servers takes under a second, and one on 105 servers in five rooms about 20 seconds.
-Checking a majority of 301 servers takes under a second. The check is exact, so some shapes take
-exponential time: rows against columns takes under a second on a 10 × 10 grid, but 9 seconds and 2 GB
-on 13 × 13. Logs are never compacted, so a simulated hour with one client takes about 300 MB.
+Checking a majority of 301 servers takes under a second, and so does rows against columns on a 30 × 30
+grid. The check is exact, so some shapes take exponential time. If both quorums are a whole row and a
+whole column, it takes 2 seconds and 600 MB on 7 × 7, and over 7 GB on 8 × 8. Logs are never compacted,
+so a simulated hour with one client takes about 300 MB.

@@ -2,8 +2,8 @@
 //
 // The search gives one server at a time to the election or to the write, and simplifies both
 // formulas. Many choices leave the same pair of formulas, which is then searched only once. So
-// majorities and nested majorities take polynomial time, though no method is fast for every
-// formula.
+// majorities and nested majorities take polynomial time. So do a grid's rows, since each choice in
+// an election's `any` is searched by itself. But no method is fast for every formula.
 import ./formula { Formula, Server, has_none_to_spare, satisfies }
 
 // A pair of formulas that's safe to run Paxos on. Only `check` makes one.
@@ -67,6 +67,19 @@ fn find_split(
 
   if is_impossible(election) or is_impossible(write) { return none }
   if overlapping.has((election, write)) { return none }
+
+  // A choice among bare servers takes fewer steps in the search below.
+  if election is :at_least(1, choices) and choices.any(choice => choice is not :server(_)) {
+    for at, choice in choices {
+      invariant all_overlap(overlapping)
+      invariant every tried in choices[..at] { always_overlap(tried, write) }
+
+      if find_split(choice, write, edit overlapping) is some(split) { return split }
+    }
+
+    overlapping.add((election, write))
+    return none
+  }
 
   server = first_server(election) else first_server(write) else {
     nobody = Set<Server>()
