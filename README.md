@@ -113,7 +113,8 @@ network alone, with no disk writes.
 ## What's checked as it runs
 
 Every simulated run panics if a server's log differs from the commits that it has recorded, or has
-a command that no client was waiting for. Tests show that both checks fire.
+a command that no client was waiting for, or if a node's timer is still due after it has fired. Tests
+show that all three checks work.
 
 ## What's only tested
 

@@ -134,6 +134,11 @@ fn Simulation.perform(edit self, action: Action) {
     :wake(server) => if @alarms.get(server) == now {
       _ = @alarms.swap_remove(server)
       @step(server, :tick)
+
+      // Otherwise it would be woken at this same time forever.
+      if @alarms.get(server) is some(next) and next <= now {
+        panic("a node's timer hasn't moved on")
+      }
     }
     :restart(server) => @step(server, :restart)
     :offer => {

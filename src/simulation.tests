@@ -163,6 +163,16 @@ test "a run stops if a log has a command that no client offered" {
   expect panic_in_rest_of(simulation) == "a log has a command that nobody awaits"
 }
 
+// With a heartbeat period of 0, a follower's next poll is due as soon as it has started one.
+test "a run stops if a node's timer doesn't move on" {
+  var simulation = simulation_with(:server(0), :server(0), calm())
+  quorums = overlap.check(any_column(), any_row())
+  simulation.system = System(quorums, List.filled(9, List.filled(9, 1ms)), 0s, 1)
+  simulation.events = Heap()
+  simulation.step(1, :tick)
+  expect panic_in_rest_of(simulation) == "a node's timer hasn't moved on"
+}
+
 // Many outages, all within the first three seconds.
 fn storm(edit rng: random.Rng) -> Conditions {
   var outages = List<Outage>()
