@@ -27,6 +27,15 @@ test "a room's name stands for each of its servers" {
     == majority_of_majorities()
 }
 
+test "all, any and majority ask for the right count, in a list of any length" {
+  size = each(1..=9)
+  list = ["e1", "e2", "e3", "w1", "w2", "w3", "a1", "a2", "a3"][..size].join(", ")
+  over_half = [1, 2, 2, 3, 3, 4, 4, 5, 5][size - 1]
+  expect election_of("all({list})") == :at_least(size, first_servers(size))
+  expect election_of("any({list})") == :at_least(1, first_servers(size))
+  expect election_of("majority({list})") == :at_least(over_half, first_servers(size))
+}
+
 test "a room with one server needs no round trip of its own" {
   expect problem("room r = a\nelection = a\nwrite = a") == "none"
 }

@@ -29,11 +29,29 @@ pub spec fn has_none_to_spare(servers: Set<Server>, formula: Formula) -> Bool {
   every server in servers { is_needed(server, servers, formula) }
 }
 
-pub fn all_of(take parts: List<Formula>) -> Formula { :at_least(parts.size, parts) }
+pub fn all_of(take parts: List<Formula>) -> Formula {
+  claim every servers: Set<Server> {
+    satisfies(servers, result) == every part in parts { satisfies(servers, part) }
+  }
 
-pub fn any_of(take parts: List<Formula>) -> Formula { :at_least(1, parts) }
+  :at_least(parts.size, parts)
+}
 
-pub fn majority_of(take parts: List<Formula>) -> Formula { :at_least(parts.size / 2 + 1, parts) }
+pub fn any_of(take parts: List<Formula>) -> Formula {
+  claim every servers: Set<Server> {
+    satisfies(servers, result) == any part in parts { satisfies(servers, part) }
+  }
+
+  :at_least(1, parts)
+}
+
+pub fn majority_of(take parts: List<Formula>) -> Formula {
+  claim every servers: Set<Server> {
+    satisfies(servers, result) == (2 * parts.count(part => satisfies(servers, part)) > parts.size)
+  }
+
+  :at_least(parts.size / 2 + 1, parts)
+}
 
 pub fn Formula.is_met_by(self, servers: Set<Server>) -> Bool {
   claim result == satisfies(servers, self)

@@ -1,7 +1,7 @@
 // Compares a team's quorums with a plain majority of the same servers.
 import unicode
 import ./cluster { Cluster, Room }
-import ./formula { Formula, majority_of }
+import ./formula { Formula, Server, majority_of, satisfies }
 import ./overlap { Quorums }
 import ./room_failures { combinations, impact }
 import ./summary { commit_times, in_ms, messages_per_commit }
@@ -19,6 +19,13 @@ pub fn compare(cluster: Cluster, quorums: Quorums, max_down: Int) -> Text {
 }
 
 fn plain_majority(cluster: Cluster) -> Quorums {
+  claim result.election == result.write
+  claim every servers: Set<Server> {
+    satisfies(servers, result.write)
+      == (2 * range_list(0, cluster.machines.size).count(server => servers.has(server))
+        > cluster.machines.size)
+  }
+
   majority = majority_of(List.filled_by(cluster.machines.size, server => Formula.server(server)))
   overlap.check(majority, majority) catch _ { panic("two majorities always overlap") }
 }
