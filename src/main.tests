@@ -149,6 +149,39 @@ test "report lists the pairs of rooms that stop progress" with scenarios {
   })
 }
 
+// A quorum is any three whole rooms of the five.
+fn five_uneven_rooms() -> Text {
+  var text = "room a = a1\nroom b = b1, b2\nroom c = c1\nroom d = d1, d2, d3\nroom e = e1\n"
+  rooms = ["a", "b", "c", "d", "e"]
+  for at, from in rooms {
+    for to in rooms[at..] { text.add("round_trip {from} {to} = 1ms\n") }
+  }
+
+  formula = "majority(all(a), all(b), all(c), all(d), all(e))"
+  "{text}election = {formula}\nwrite = {formula}"
+}
+
+test "report fails up to three rooms together, whatever their sizes" with scenarios {
+  set_time_limit(120s)
+  with_examples(() => {
+    write_file("five", five_uneven_rooms())
+    report = run_command("report five").stdout
+    expect report.ends_with("Raise --max-down to see more than 3 rooms fail together.\n")
+
+    failures = report.cut_text("Rooms down").1 else panic("a report has two tables")
+    rows = failures.lines().filter(line => line.contains("yours"))
+    expect rows.size == 5 + 10 + 10
+    for row in rows {
+      expect row.contains(if row.count("+") == 2 { "stops" } else { "goes on" })
+
+      // The leader really died, since the others waited four heartbeat periods or more.
+      if row.words().list().last_items(2) is [pause, "ms"] {
+        expect pause.to_float() is some(ms) and ms >= 200.0
+      }
+    }
+  })
+}
+
 test "report copes with a single server" with scenarios {
   with_examples(() => {
     write_file("solo", "room r = a\nelection = a\nwrite = a")

@@ -91,6 +91,40 @@ test "on any cluster, a row's verdict and its stalls are what the survivors allo
   expect (row[4] != "stalls") == (can_write and can_elect)
 }
 
+// The shortest round trip from the leader that takes in a quorum, in milliseconds.
+fn nearest_quorum(cluster: Cluster, leader: Server, formula: Formula) -> F64 {
+  everyone = List.filled_by(cluster.machines.size, server => Server(server))
+  trips = everyone.map(server => cluster.round_trip(leader, server))
+  enough = trips.filter(reach => {
+    formula.is_met_by(Set.of(everyone.filter(server => trips[server] <= reach)))
+  })
+
+  (enough.min() else panic("everyone is a quorum")).float_seconds() * 1000.0
+}
+
+// Jitter adds up to a tenth, and a cell is rounded to 0.01 ms.
+fn is_about(cell: Str, ms: F64) -> Bool {
+  cell.to_float() is some(shown) and ms - 0.01 <= shown <= ms * 1.1 + 0.01
+}
+
+test "on any cluster, each room's first server waits for just its nearest quorums" (seed: u32) {
+  set_time_limit(120s)
+  var rng = random.new(seed)
+  cluster = random_cluster(edit rng)
+  table = commit_time_table(cluster, [own_design(cluster)])
+  expect table.lines().size == 1 + cluster.rooms.size
+  for room, row in table.lines()[1..] {
+    [name, "in", _, "yours", election, "ms", median, "ms", p99, "ms", _] =
+      row.words().list() else panic("a row has these cells")
+    leader = cluster.machines.count(machine => machine.room < room)
+    expect name == "s{leader}"
+    expect is_about(election, nearest_quorum(cluster, leader, cluster.election))
+
+    commit = nearest_quorum(cluster, leader, cluster.write)
+    expect is_about(median, commit) and is_about(p99, commit)
+  }
+}
+
 test "a report ends, even on the longest round trip that a file may give" {
   rooms = three_rooms.replace("24ms", "365d")
   cluster = cluster_file.parse("{rooms}election = any(e1, w1)\nwrite = all(e1, w1)")
