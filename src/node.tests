@@ -1,5 +1,5 @@
 import ./overlap
-import ./shapes { any_column, any_row }
+import ./shapes { any_column, any_row, set_of_bits }
 
 // Nine nodes on a grid, whose messages the test delivers by hand. Each row is a room.
 type Bench { nodes: List<Node>, mail: List<Envelope> = [], now: Duration = 0s }
@@ -201,6 +201,14 @@ test "a follower supports a poll after three silent heartbeat periods, and a lea
   bench.nodes[4].campaign(bench.now)
   bench.collect()
   expect not bench.supports_a_poll(4)
+}
+
+test "a follower campaigns just when its supporters satisfy the election formula" {
+  var bench = Bench()
+  bench.wake(4)
+  supporters = set_of_bits(each(0..512))
+  for from in supporters { _ = bench.answers(4, from, :support(bench.now)) }
+  expect (bench.nodes[4].role is :electing(_)) == any_column().is_met_by(supporters)
 }
 
 test "support for an earlier poll doesn't count" {

@@ -67,6 +67,14 @@ test "a leader that was down has to be elected again, and one that was cut off d
   expect outcome.victories.size == victories and outcome.waiting_clients == 0
 }
 
+test "an outage loses a message that's on its way" {
+  // The request reaches the annex at 10 ms and its reply is back at 20. A retry leaves at 40.
+  (kind, from) = each((OutageKind.down, 5ms), (OutageKind.cut, 15ms))
+  outage = Outage { kind, servers: Set.of([6]), from, until: from + 10ms }
+  formula = all_of(servers([0, 6]))
+  expect run_with(formula, formula, calm([outage])).victories == [Victory { leader: 0, at: 60ms }]
+}
+
 test "a run stalls once a command has waited 200 heartbeat periods past the end" {
   // The write's row is back at this time, and a retry takes at most 100 ms to find it.
   (until, waiting_clients) = each((11850ms, 0), (12s, 1))
