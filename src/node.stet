@@ -142,6 +142,13 @@ fn Outbox.ask(edit self, canvass: Canvass, message: Message) {
     (old @envelopes).has(envelope) or envelope.message == message
   }
 
+  // The request goes to each awaited server, and to nobody else.
+  claim (old @envelopes).is_prefix_of(@envelopes)
+  claim every to: Server {
+    @envelopes[old @envelopes.size..].has(Envelope { from: @from, to, message })
+      == canvass.awaited.has(to)
+  }
+
   for server in canvass.awaited.keys().sorted() { @send(server, message) }
 }
 
