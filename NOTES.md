@@ -2,10 +2,21 @@
 
 ## Open questions
 - SPEC.md doesn't say whether a server may be named twice in one list, as in `at_least(2, a, a, b)`.
-  That would let one reply count twice, so it's refused, as is any other repeated item. A server may be
-  in several different lists, as a grid needs.
+  That would let one reply count twice, so it's refused, as is any other item that `check` would spell
+  the same way twice. A server may be in several different lists, as a grid needs. So
+  `at_least(2, a, any(a), b)` and `majority(all(a, b), all(b, a), c)` are accepted, and are checked and
+  run as written. Should those be refused too, or should weights be allowed outright?
 - SPEC.md doesn't say where a commit time starts and ends. It's taken to be the wait of a client that
-  sits beside the leader, so it leaves out the client's own trip to the leader.
+  sits beside the leader, so it leaves out the client's own trip to the leader. It leaves out disk writes
+  too. Both favor quorums within one room. Should a cluster file give those times?
+- SPEC.md doesn't say when clients start. Each offers its first command when the first leader is elected,
+  even if `--for` is up by then. So an outage from 0s delays that election, and shows in no commit time.
+  Should they start at 0s?
+- SPEC.md doesn't say how long to wait for a commit. A run gives up 200 heartbeat periods after `--for`,
+  even if an outage is due to end later, so `--down east@2s..30s` can say "Stalled". Should it wait?
+- "Pause if leader dies" comes from one trial, and is mostly a random timeout of 5 to 10 heartbeat
+  periods. So a difference between two rows may only be chance. Should it be the median of many trials,
+  which would make a report slower?
 
 ## Rules that must always hold
 1. Formulas that allow an election quorum and a write quorum with no common server are refused, with a
@@ -34,9 +45,12 @@
 - A client always finds the leader, and offers its waiting command again to each new one.
 - A run has stalled if a command is still waiting 200 heartbeat periods after `--for` is up. It still
   exits with 0.
+- A message is lost if its path is cut as it leaves or arrives, or its receiver is down as it arrives.
+- Commit times are shown to 0.01 ms, so one under 5 µs shows as 0.00 ms.
 - A repeated message comes up to 1 s after the original. A server's messages to itself take no time, are
   never lost, and aren't counted. Messages per commit counts only proposals and acceptances.
 - The report lists up to three rooms failing together, unless `--max-down` says otherwise. It leaves out
   the loss of every room, unless there's only one.
+- A cluster file is UTF-8, and one that starts with a byte-order mark is refused.
 - Names have ASCII letters, digits, `_`, `-` and `.`, and no room or server shares one.
 - A round trip is from 1 µs to a year, and a formula nests at most 1,000 deep.

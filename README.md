@@ -86,6 +86,8 @@ network alone, with no disk writes.
 
 - Formulas are refused exactly when they allow an election quorum and a write quorum with no common
   server. The example is such a pair, with no server to spare (src/overlap.stet).
+- The formulas built for `all`, `any` and `majority` need every part, one part and over half of the
+  parts. The report's plain majority is over half of all the servers (src/formula.stet, src/report.stet).
 - Nobody leads, and nothing is decided, unless servers that satisfy the formula have really promised
   or accepted. A repeated reply adds nothing (src/paxos.stet, src/agreement.stet).
 - No two servers decide different entries for a slot, and of any two logs, one is the start of the
@@ -97,8 +99,8 @@ network alone, with no disk writes.
 - A request's first three tries each choose a quorum with no server to spare, from the servers that
   have replied or aren't marked silent. No other such quorum would answer sooner, counting the
   replies so far as free. Those that were late are marked silent, and still awaited. If there's no
-  such quorum, and from the fourth try on, all who haven't replied are chosen (src/contacts.stet,
-  src/quickest.stet).
+  such quorum, and from the fourth try on, all who haven't replied are chosen. A request that's sent goes
+  to just the awaited servers (src/contacts.stet, src/quickest.stet, src/node.stet).
 - A room failure is classed as "stops" exactly when no write quorum survives it, and as "goes on"
   exactly when both kinds of quorum do (src/room_failures.stet).
 
@@ -118,15 +120,16 @@ show that all three checks work.
 
 ## What's only tested
 
-- Reading the cluster file and the options, including the counts that `all`, `any` and `majority`
-  stand for, and all that's printed.
-- That a node sends each request to the servers that were chosen, and notes their replies. So are
-  its timers, heartbeats and polls, and what a restart forgets.
+- Reading the cluster file and the options, including which formula each word stands for, and all
+  that's printed.
+- That a node chooses servers by the right formula and its own round trips, sends each try, and notes
+  the replies. So are its timers, heartbeats and polls, and what a restart forgets.
 - That the simulated network really loses, repeats, delays and cuts off messages as it's asked to.
 - That commands do commit once faults end, and reach every log. This is tried on random formulas
   under random faults.
 - Which failures the report lists, where it puts the leader, and its times. That a row stalls just
-  when the formulas say so is tried on random rooms, distances and formulas.
+  when the formulas say so, and that a leader without faults waits for just its nearest quorum, are
+  tried on random rooms, distances and formulas.
 
 ## Sizes
 
@@ -134,4 +137,4 @@ A report on nine servers takes under a second, and one on 105 servers in five ro
 Checking a majority of 301 servers takes under a second, and so does rows against columns on a 30 × 30
 grid. The check is exact, so some shapes take exponential time. If both quorums are a whole row and a
 whole column, it takes 2 seconds and 600 MB on 7 × 7, and over 7 GB on 8 × 8. Logs are never compacted,
-so a simulated hour with one client takes about 300 MB.
+so a simulated hour with one client takes 300 to 450 MB.
