@@ -1,14 +1,6 @@
 # Notes
 
 ## Open questions
-- SPEC.md doesn't say whether a server may be named twice in one list, as in `at_least(2, a, a, b)`.
-  That would let one reply count twice, so it's refused, as is any other item that `check` would spell
-  the same way twice. A server may be in several different lists, as a grid needs. So
-  `at_least(2, a, any(a), b)` and `majority(all(a, b), all(b, a), c)` are accepted, and are checked and
-  run as written. Should those be refused too, or should weights be allowed outright?
-- SPEC.md doesn't say where a commit time starts and ends. It's taken to be the wait of a client that
-  sits beside the leader, so it leaves out the client's own trip to the leader. It leaves out disk writes
-  too. Both favor quorums within one room. Should a cluster file give those times?
 - SPEC.md doesn't say when clients start. Each offers its first command when the first leader is elected,
   even if `--for` is up by then. So an outage from 0s delays that election, and shows in no commit time.
   Should they start at 0s?
@@ -46,6 +38,7 @@
 - A run has stalled if a command is still waiting 200 heartbeat periods after `--for` is up. It still
   exits with 0.
 - A message is lost if its path is cut as it leaves or arrives, or its receiver is down as it arrives.
+- A commit time is that of a client beside the leader, with no disk writes.
 - Commit times are shown to 0.01 ms, so one under 5 µs shows as 0.00 ms.
 - A repeated message comes up to 1 s after the original. A server's messages to itself take no time, are
   never lost, and aren't counted. Messages per commit counts only proposals and acceptances.
@@ -53,4 +46,7 @@
   the loss of every room, unless there's only one.
 - A cluster file is UTF-8, and one that starts with a byte-order mark is refused.
 - Names have ASCII letters, digits, `_`, `-` and `.`, and no room or server shares one.
+- An item that `check` would spell the same way twice in one list is refused, as in `at_least(2, a, a, b)`.
+  `at_least(2, a, any(a), b)` is accepted, and is checked and run as written. There are no weights.
 - A round trip is from 1 µs to a year, and a formula nests at most 1,000 deep.
+- The check may take exponential time, and logs are never compacted. The sizes in README.md are enough.
