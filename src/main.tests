@@ -5,11 +5,21 @@ const grid: [u8] = embed "../examples/grid.quorums"
 const nested: [u8] = embed "../examples/nested.quorums"
 const unsafe: [u8] = embed "../examples/unsafe.quorums"
 
+const pair = """
+  room one = a
+  room two = b
+  round_trip one two = 4ms
+  election = all(a, b)
+  write = all(a, b)
+
+  """
+
 fn with_examples(scene: fn()) {
   scenarios.run(main, autostart: false, () => {
     write_file("grid", grid)
     write_file("nested", nested)
     write_file("unsafe", unsafe)
+    write_file("pair", pair)
     scene()
   })
 }
@@ -89,6 +99,25 @@ test "run says when progress stalls" with scenarios {
     resumed = run_command("run grid --for 2s --down east@1s..1.5s").stdout
     expect resumed.contains("was elected at 1.5") and resumed.contains("the last at 1.99")
     expect not resumed.contains("Stalled")
+  })
+}
+
+test "run waits for an outage that ends long after its time is up" with scenarios {
+  with_examples(() => {
+    expect run_command("run grid --down east@2s..30s").stdout.contains("the last at 30.")
+  })
+}
+
+test "a stalled run gives its deadline, even if every server died earlier" with scenarios {
+  set_time_limit(120s)
+  (options, deadline) = each(
+    ("grid --for 1s --down annex@0s --cut e3@1s..3601s", "3611.000"),
+    ("pair --for 1s --down a,b@0s..3602s", "11.000"),
+    ("pair --down a,b@0s", "20.000"),
+  )
+  with_examples(() => {
+    expect run_command("run {options}")
+      == CommandResult { stdout: "Stalled: no leader was elected by {deadline} s.\n" }
   })
 }
 
