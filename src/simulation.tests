@@ -226,6 +226,23 @@ test "after any storm, on any shape of quorum, every log has every command once"
   }
 }
 
+test "a run outlasts all outages that end within an hour after its time is up" (seed: u32) {
+  set_time_limit(120s)
+  var rng = random.new(seed)
+  election = random_formula(edit rng, 9, 3)
+  var cluster = cluster_with(election, dual(election))
+
+  // A heartbeat period of 4 s makes an hour quick to simulate.
+  for rooms in [(1, 2), (2, 1)] { cluster.round_trips[rooms] = 2s }
+
+  var scenario = Scenario { ..calm(storm(edit rng).outages), seed }
+  for edit outage in scenario.conditions.outages {
+    outage.until = scenario.length + if rng.chance(0.1) { 1h } else { 1s * rng.below(3600) }
+  }
+
+  expect run(cluster, overlap.check(cluster.election, cluster.write), scenario).waiting_clients == 0
+}
+
 // A trial lasts a fixed number of heartbeat periods, so this bounds the time that a report takes.
 test "nine servers need at most 1,000 events a heartbeat period, at any distances" (seed: u32) {
   var rng = random.new(seed)
