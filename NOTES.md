@@ -4,8 +4,6 @@
 - SPEC.md doesn't say when clients start. Each offers its first command when the first leader is elected,
   even if `--for` is up by then. So an outage from 0s delays that election, and shows in no commit time.
   Should they start at 0s?
-- SPEC.md doesn't say how long to wait for a commit. A run gives up 200 heartbeat periods after `--for`,
-  even if an outage is due to end later, so `--down east@2s..30s` can say "Stalled". Should it wait?
 - "Pause if leader dies" comes from one trial, and is mostly a random timeout of 5 to 10 heartbeat
   periods. So a difference between two rows may only be chance. Should it be the median of many trials,
   which would make a report slower?
@@ -19,6 +17,7 @@
 4. A command that was committed stays in the log, once.
 5. A server first contacts the quickest sufficient set, and widens it when replies go missing.
 6. A room failure is reported as stopping progress exactly when it does.
+7. A run never gives up while an outage is still due to end within an hour after `--for` is up.
 
 ## Other rules
 - A reply is missing after twice the round trip of the slowest chosen server that hadn't yet replied, and
@@ -35,8 +34,6 @@
   report's Election leaves it out.
 - A server that comes back keeps its promises, votes, last ballot and decisions, and nothing else.
 - A client always finds the leader, and offers its waiting command again to each new one.
-- A run has stalled if a command is still waiting 200 heartbeat periods after `--for` is up. It still
-  exits with 0.
 - A message is lost if its path is cut as it leaves or arrives, or its receiver is down as it arrives.
 - A commit time is that of a client beside the leader, with no disk writes.
 - Commit times are shown to 0.01 ms, so one under 5 µs shows as 0.00 ms.

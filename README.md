@@ -82,6 +82,11 @@ network alone, with no disk writes.
 
 `run --help` lists the options, which include partitions, repeated messages and more clients.
 
+A run finishes as soon as its clients do. It gives up 200 heartbeat periods (10 s in the examples) after
+the latest of `--for` and the ends of the `--down` and `--cut` outages. **It doesn't wait for an outage
+that ends more than an hour after `--for` is up,** or that has no end. A run that gives up still exits
+with 0, and ends with a line such as `Stalled: 1 command still waiting at 20.000 s.`
+
 ## What's proved
 
 - Formulas are refused exactly when they allow an election quorum and a write quorum with no common
@@ -103,6 +108,8 @@ network alone, with no disk writes.
   to just the awaited servers (src/contacts.stet, src/quickest.stet, src/node.stet).
 - A room failure is classed as "stops" exactly when no write quorum survives it, and as "goes on"
   exactly when both kinds of quorum do (src/room_failures.stet).
+- Given a heartbeat period, the deadline that's worked out for a run is the one described above
+  (src/simulation.stet).
 
 ### Where the proofs stop
 
@@ -127,6 +134,7 @@ show that all three checks work.
 - That the simulated network really loses, repeats, delays and cuts off messages as it's asked to.
 - That commands do commit once faults end, and reach every log. This is tried on random formulas
   under random faults.
+- That a run keeps to its deadline, and so outlasts each outage that ends within the hour.
 - Which failures the report lists, where it puts the leader, and its times. That a row stalls just
   when the formulas say so, and that a leader without faults waits for just its nearest quorum, are
   tried on random rooms, distances and formulas.

@@ -90,10 +90,11 @@ test "repeats add messages, and speed up no commit" with scenarios {
 
 test "run says when progress stalls" with scenarios {
   with_examples(() => {
-    expect run_command("run nested --loss 100").stdout == "Stalled: no leader was elected.\n"
+    expect run_command("run nested --loss 100").stdout
+      == "Stalled: no leader was elected by 20.000 s.\n"
     for faults in ["--down east@1s", "--cut e1,w1,a1@1s"] {
       expect run_command("run grid --for 2s {faults}").stdout
-        .ends_with("Stalled: 1 command never committed.\n")
+        .ends_with("Stalled: 1 command still waiting at 12.000 s.\n")
     }
 
     resumed = run_command("run grid --for 2s --down east@1s..1.5s").stdout

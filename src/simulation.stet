@@ -10,7 +10,10 @@ import ./overlap { Quorums }
 
 const min_heartbeat_period = 50ms
 
-// After the clients' last offers, a run waits this many heartbeat periods for them to commit.
+// A run waits for an outage that ends up to this long after the clients' time is up.
+const max_wait_for_outage = 1h
+
+// After that time and those outages, commands have this many heartbeat periods to commit.
 const beats_of_grace = 200
 
 pub type Span = Duration where it > 0s, "must be above 0"
@@ -35,6 +38,7 @@ pub data Outcome {
   commits: List<Commit> = [],  // in the order of the log
   write_messages: Int = 0,     // proposals and acceptances between different servers
   waiting_clients: Int,        // how many were left waiting at the end
+  deadline: Duration,          // when the run gave up on them, or would have
 }
 
 type Action = deliver(Envelope) | wake(Server) | restart(Server) | offer
@@ -74,6 +78,28 @@ pub fn heartbeat_period(cluster: Cluster) -> Duration {
   period
 }
 
+// When a run gives up on the commands that are still waiting.
+fn Scenario.deadline(self, beat: Duration) -> Duration {
+  // It's 200 beats after the latest of `length` and the ends that are within an hour after that.
+  claim result >= @length + beat * 200
+  claim every outage in @conditions.outages {
+    if outage.until is some(until) and until - @length <= 1h { result >= until + beat * 200 }
+  }
+
+  claim result == @length + beat * 200 or any outage in @conditions.outages {
+    outage.until is some(until) and until - @length <= 1h and result == until + beat * 200
+  }
+
+  var latest: Duration = @length
+  for outage in @conditions.outages {
+    if outage.until is some(until) and until <= @length + max_wait_for_outage {
+      latest = max(latest, until)
+    }
+  }
+
+  latest + beat * beats_of_grace
+}
+
 pub fn run(cluster: Cluster, quorums: Quorums, scenario: Scenario) -> Outcome {
   var simulation = Simulation(cluster, quorums, scenario)
   simulation.run_to_end()
@@ -84,12 +110,13 @@ fn Simulation.new(cluster: Cluster, quorums: Quorums, scenario: Scenario) -> Sim
   size = cluster.machines.size
   round_trips =
     List.filled_by(size, from => List.filled_by(size, to => cluster.round_trip(from, to)))
+  beat = heartbeat_period(cluster)
   var simulation = Simulation {
     cluster,
     scenario,
-    system: System(quorums, round_trips, heartbeat_period(cluster), scenario.seed),
+    system: System(quorums, round_trips, beat, scenario.seed),
     rng: random.stream(scenario.seed, size),  // The nodes have the streams before this one.
-    outcome: Outcome { waiting_clients: scenario.clients },
+    outcome: Outcome { waiting_clients: scenario.clients, deadline: scenario.deadline(beat) },
   }
 
   for outage in scenario.conditions.outages {
@@ -107,10 +134,9 @@ fn Simulation.new(cluster: Cluster, quorums: Quorums, scenario: Scenario) -> Sim
 }
 
 fn Simulation.run_to_end(edit self) {
-  end = @scenario.length + heartbeat_period(@cluster) * beats_of_grace
   while @outcome.waiting_clients > 0 {
     event = @events.pop(is_earlier) else return  // Every server is down for good.
-    if event.at >= end { return }
+    if event.at >= @outcome.deadline { return }
     @now = event.at
     @perform(event.action)
   }

@@ -57,7 +57,8 @@ test "another room takes over from a leader's room that fails" {
 
 test "with every server down, the run ends with its clients waiting" {
   outage = Outage { kind: :down, servers: set_of_bits(511), from: 0s, until: none }
-  expect run_with(any_column(), any_row(), calm([outage])) == Outcome { waiting_clients: 1 }
+  expect run_with(any_column(), any_row(), calm([outage]))
+    == Outcome { waiting_clients: 1, deadline: 12s }
 }
 
 test "a leader that was down has to be elected again, and one that was cut off doesn't" {
@@ -76,10 +77,35 @@ test "an outage loses a message that's on its way" {
 }
 
 test "a run stalls once a command has waited 200 heartbeat periods past the end" {
-  // The write's row is back at this time, and a retry takes at most 100 ms to find it.
-  (until, waiting_clients) = each((11850ms, 0), (12s, 1))
-  outage = Outage { kind: :down, servers: Set.of([1]), from: 1s, until }
-  expect run_with(any_of(row(0)), all_of(row(0)), calm([outage])).waiting_clients == waiting_clients
+  set_time_limit(120s)
+
+  // The first outage sets the end, and the second is too long to count. The write's row is back at
+  // this time, and a retry takes at most 100 ms to find it.
+  (until, waiting_clients) = each((1h + 11850ms, 0), (1h + 12s, 1))
+  scenario = calm([
+    Outage { kind: :down, servers: set_of_bits(511), from: 1s, until: 1h + 2s },
+    Outage { kind: :down, servers: Set.of([1]), from: 1s, until },
+  ])
+  expect run_with(any_of(row(0)), all_of(row(0)), scenario).waiting_clients == waiting_clients
+}
+
+test "a stalled run goes on up to its deadline, which only an outage within the hour puts off" {
+  (until, deadline) = each((1500ms, 12s), (5s, 15s), (1h + 2s + 1us, 12s))
+  scenario = calm([
+    Outage { kind: each(:down, :cut), servers: Set.of([8]), from: 1s, until },
+    Outage { kind: :down, servers: Set.of([1]), from: 1s, until: none },
+  ])
+  var simulation = simulation_with(any_of(row(0)), all_of(row(0)), scenario)
+  simulation.run_to_end()
+  expect simulation.outcome.waiting_clients == 1 and simulation.outcome.deadline == deadline
+  expect deadline - 50ms <= simulation.now < deadline
+}
+
+test "a run finishes as soon as its clients do, even in an outage" {
+  outage = Outage { kind: :down, servers: Set.of([8]), from: 1s, until: 1h }
+  var simulation = simulation_with(any_column(), any_row(), calm([outage]))
+  simulation.run_to_end()
+  expect simulation.outcome.waiting_clients == 0 and simulation.now < 2001ms
 }
 
 test "no command is offered once the time is up" {

@@ -24,16 +24,16 @@ pub fn messages_per_commit(outcome: Outcome) -> Text {
 
 pub fn in_ms(time: Duration) -> Text { "{(F64(time.micros()) / 1000.0).to_fixed(2)} ms" }
 
-fn at_time(time: Duration) -> Text { "at {time.float_seconds().to_fixed(3)} s" }
+fn in_seconds(time: Duration) -> Text { "{time.float_seconds().to_fixed(3)} s" }
 
 pub fn describe_run(cluster: Cluster, outcome: Outcome) -> Text {
   var lines = outcome.victories.map(victory => {
-    "{cluster.machines[victory.leader].name} was elected {at_time(victory.at)}."
+    "{cluster.machines[victory.leader].name} was elected at {in_seconds(victory.at)}."
   })
 
   if outcome.commits.last() is some(last) and commit_times(outcome) is some(times) {
     lines.push(
-      "Committed {outcome.commits.size.with_noun("command", "commands")}, the last {at_time(last.at)}."
+      "Committed {outcome.commits.size.with_noun("command", "commands")}, the last at {in_seconds(last.at)}."
     )
     lines.push(
       "Commit time: median {in_ms(times.median)}, p99 {in_ms(times.p99)}, longest {in_ms(times.longest)}."
@@ -41,11 +41,12 @@ pub fn describe_run(cluster: Cluster, outcome: Outcome) -> Text {
     lines.push("Messages per commit: {messages_per_commit(outcome)}.")
   }
 
+  deadline = in_seconds(outcome.deadline)
   if outcome.victories.is_empty() {
-    lines.push("Stalled: no leader was elected.")
+    lines.push("Stalled: no leader was elected by {deadline}.")
   } else if outcome.waiting_clients > 0 {
     lines.push(
-      "Stalled: {outcome.waiting_clients.with_noun("command", "commands")} never committed."
+      "Stalled: {outcome.waiting_clients.with_noun("command", "commands")} still waiting at {deadline}."
     )
   }
 
