@@ -122,6 +122,41 @@ test "a stalled run gives its deadline, even if every server died earlier" with 
   })
 }
 
+test "the first commit time includes an outage at the start" with scenarios {
+  stdout = """
+    a was elected at 15.024 s.
+    Committed 1 command, the last at 15.028 s.
+    Commit time: median 15028.00 ms, p99 15028.00 ms, longest 15028.00 ms.
+    Messages per commit: 2.0.
+
+    """
+  with_examples(() => {
+    expect run_command("run pair --jitter 0 --down b@0s..15s") == CommandResult { stdout }
+  })
+}
+
+test "the first commit time includes the first election" with scenarios {
+  calm = """
+    e1 was elected at 0.020 s.
+    Committed 95 commands, the last at 0.998 s.
+    Commit time: median 0.40 ms, p99 20.40 ms, longest 20.40 ms.
+    Messages per commit: 4.0.
+
+    """
+  with_later_outage = """
+    a was elected at 0.004 s.
+    Committed 144 commands, the last at 30.030 s.
+    Commit time: median 4.00 ms, p99 8.00 ms, longest 28024.00 ms.
+    Messages per commit: 4.0.
+
+    """
+  with_examples(() => {
+    expect run_command("run grid --jitter 0 --for 1s") == CommandResult { stdout: calm }
+    expect run_command("run pair --jitter 0 --down b@2s..30s")
+      == CommandResult { stdout: with_later_outage }
+  })
+}
+
 test "run refuses options that make no sense" with scenarios {
   with_examples(() => {
     for (option, problem) in [
