@@ -269,6 +269,21 @@ test "a run outlasts all outages that end within an hour after its time is up" (
   expect run(cluster, overlap.check(cluster.election, cluster.write), scenario).waiting_clients == 0
 }
 
+test "in any storm, commit times cover all of each client's time but its pauses" (seed: u32) {
+  set_time_limit(120s)
+  var rng = random.new(seed)
+  election = random_formula(edit rng, 9, 3)
+  var scenario = Scenario { ..calm(), clients: 1 + rng.below(3), conditions: storm(edit rng), seed }
+  for edit outage in scenario.conditions.outages {
+    if rng.chance(0.3) { outage.from = 0s }
+  }
+
+  commits = run_with(election, dual(election), scenario).commits
+  ends_of_pauses = commits.map(commit => commit.at + scenario.pause)
+  expect commits.map(commit => commit.offered_at).sorted()
+    == List.filled(scenario.clients, 0s) + ends_of_pauses.filter(end => end < scenario.length)
+}
+
 // A trial lasts a fixed number of heartbeat periods, so this bounds the time that a report takes.
 test "nine servers need at most 1,000 events a heartbeat period, at any distances" (seed: u32) {
   var rng = random.new(seed)
