@@ -1,9 +1,6 @@
 # Notes
 
 ## Open questions
-- SPEC.md doesn't say when clients start. Each offers its first command when the first leader is elected,
-  even if `--for` is up by then. So an outage from 0s delays that election, and shows in no commit time.
-  Should they start at 0s?
 - "Pause if leader dies" comes from one trial, and is mostly a random timeout of 5 to 10 heartbeat
   periods. So a difference between two rows may only be chance. Should it be the median of many trials,
   which would make a report slower?
@@ -18,6 +15,7 @@
 5. A server first contacts the quickest sufficient set, and widens it when replies go missing.
 6. A room failure is reported as stopping progress exactly when it does.
 7. A run never gives up while an outage is still due to end within an hour after `--for` is up.
+8. In `run`, a command's commit time covers all of its client's wait, with or without a leader.
 
 ## Other rules
 - A reply is missing after twice the round trip of the slowest chosen server that hadn't yet replied, and

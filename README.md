@@ -82,6 +82,9 @@ network alone, with no disk writes.
 
 `run --help` lists the options, which include partitions, repeated messages and more clients.
 
+Every client offers its first command at 0s, so that command's time includes the wait for the first
+leader. The commit times in `report` leave that wait out, since the election has its own column there.
+
 A run finishes as soon as its clients do. It gives up 200 heartbeat periods (10 s in the examples) after
 the latest of `--for` and the ends of the `--down` and `--cut` outages. **It doesn't wait for an outage
 that ends more than an hour after `--for` is up,** or that has no end. A run that gives up still exits
@@ -135,6 +138,7 @@ show that all three checks work.
 - That commands do commit once faults end, and reach every log. This is tried on random formulas
   under random faults.
 - That a run keeps to its deadline, and so outlasts each outage that ends within the hour.
+- That a run's commit times cover all of each client's wait. This is tried under random faults.
 - Which failures the report lists, where it puts the leader, and its times. That a row stalls just
   when the formulas say so, and that a leader without faults waits for just its nearest quorum, are
   tried on random rooms, distances and formulas.

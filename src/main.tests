@@ -63,11 +63,11 @@ test "a file that's missing or wrong exits with 2" with scenarios {
 }
 
 test "run reports the leader and the commit times" with scenarios {
-  // Each command takes 4 ms, and the next is offered 6 ms later.
+  // The election and each write take 4 ms, and the next command is offered 6 ms later.
   stdout = """
     w2 was elected at 0.004 s.
     Committed 200 commands, the last at 0.998 s.
-    Commit time: median 4.00 ms, p99 4.00 ms, longest 4.00 ms.
+    Commit time: median 4.00 ms, p99 4.00 ms, longest 8.00 ms.
     Messages per commit: 6.0.
 
     """

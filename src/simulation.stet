@@ -19,12 +19,16 @@ const beats_of_grace = 200
 pub type Span = Duration where it > 0s, "must be above 0"
 pub type ClientCount = Int where it >= 1, "must be at least 1"
 
-// The clients start when the first leader is elected. Each one offers a command to whoever leads,
-// waits for it to commit, pauses, and goes on like that until `length` is up.
+// When the clients offer their first commands.
+pub type ClientStart = at_once | after_election
+
+// Each client offers a command, waits for whoever leads to commit it, pauses, and goes on like that
+// until `length` is up.
 pub data Scenario {
   first_leader: Server,
   length: Span,
   clients: ClientCount = 1,
+  client_start: ClientStart = :at_once,
   pause: Span,
   conditions: Conditions = Conditions {},
   seed: u64 = 1,
@@ -130,7 +134,12 @@ fn Simulation.new(cluster: Cluster, quorums: Quorums, scenario: Scenario) -> Sim
     simulation.step(server, if server == scenario.first_leader { :campaign } else { :tick })
   }
 
+  if scenario.client_start == :at_once { simulation.start_clients() }
   simulation
+}
+
+fn Simulation.start_clients(edit self) {
+  for _ in 0..@scenario.clients { @schedule(@now, :offer) }
 }
 
 fn Simulation.run_to_end(edit self) {
@@ -208,8 +217,8 @@ fn Simulation.send(edit self, envelope: Envelope) {
 }
 
 fn Simulation.welcome_leader(edit self, leader: Server) {
-  if @outcome.victories.is_empty() {
-    for _ in 0..@scenario.clients { @schedule(@now, :offer) }
+  if @scenario.client_start == :after_election and @outcome.victories.is_empty() {
+    @start_clients()
   }
 
   @outcome.victories.push(Victory { leader, at: @now })

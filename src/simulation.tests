@@ -38,13 +38,15 @@ test "a commit takes one round trip to the nearest write quorum, and involves no
   )
   outcome = run_with(election, write, calm())
   expect outcome.victories == [Victory { leader: 0, at: election_time }]
-  expect waits(outcome) == [commit_time] and outcome.waiting_clients == 0
+  expect waits(outcome) == [election_time + commit_time, commit_time]
+    and outcome.waiting_clients == 0
   expect outcome.write_messages == 2 * others * outcome.commits.size
 }
 
 test "only one commit waits for a dead server, and it's used again when it's back" {
   outage = Outage { kind: :down, servers: Set.of([1]), from: 500ms, until: 1s }
-  expect waits(run_with(any_column(), any_row(), calm([outage]))) == [400us, 5ms, 4ms, 400us]
+  expect waits(run_with(any_column(), any_row(), calm([outage])))
+    == [20400us, 400us, 5ms, 4ms, 400us]
 }
 
 test "another room takes over from a leader's room that fails" {

@@ -11,9 +11,15 @@ const beats_in_trial = 100
 const beats_before_failure = 20
 const pauses_per_beat = 5
 
+// A report has a column for the first election, so its commit times leave that out.
 fn scenario(cluster: Cluster, first_leader: Server) -> Scenario {
   beat = heartbeat_period(cluster)
-  Scenario { first_leader, length: beat * beats_in_trial, pause: beat / pauses_per_beat }
+  Scenario {
+    first_leader,
+    length: beat * beats_in_trial,
+    client_start: :after_election,
+    pause: beat / pauses_per_beat,
+  }
 }
 
 pub fn without_faults(cluster: Cluster, quorums: Quorums, leader: Server) -> Outcome {
