@@ -157,6 +157,21 @@ test "the first commit time includes the first election" with scenarios {
   })
 }
 
+test "a stall adds nothing to the messages per commit" with scenarios {
+  stdout = """
+    e1 was elected at 0.020 s.
+    Committed 573 commands, the last at 1.996 s.
+    Commit time: median 0.40 ms, p99 0.40 ms, longest 20.40 ms.
+    Messages per commit: 4.0.
+    Stalled: 3 commands still waiting at 20.000 s.
+
+    """
+  with_examples(() => {
+    expect run_command("run grid --jitter 0 --clients 3 --down e2,w1,a1@2s")
+      == CommandResult { stdout }
+  })
+}
+
 test "run refuses options that make no sense" with scenarios {
   with_examples(() => {
     for (option, problem) in [
