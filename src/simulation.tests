@@ -286,6 +286,35 @@ test "in any storm, commit times cover all of each client's time but its pauses"
     == List.filled(scenario.clients, 0s) + ends_of_pauses.filter(end => end < scenario.length)
 }
 
+fn is_write_between_servers(action: Action) -> Bool {
+  :deliver(mail) = action else return false
+  mail.from != mail.to and mail.message is :propose(_) | :accepted(_)
+}
+
+test "whoever stops, a run counts just the messages that were sent up to its last commit" (
+  seed: u32,
+) {
+  set_time_limit(120s)
+  var rng = random.new(seed)
+  election = random_formula(edit rng, 9, 3)
+  var outages = storm(edit rng).outages.filter(outage => outage.kind == :down)
+  for edit outage in outages {
+    if rng.chance(0.5) { outage.until = none }
+  }
+
+  scenario = Scenario { ..calm(outages), clients: 1 + rng.below(3), pause: 50ms, seed }
+  outcome = run_with(election, dual(election), scenario)
+
+  // Nothing is cut or lost, so each message that was sent has arrived or is on its way.
+  var replay = simulation_with(election, dual(election), scenario), arrived = 0
+  while replay.outcome.commits.size < outcome.commits.size {
+    if is_write_between_servers(replay.run_next()) { arrived += 1 }
+  }
+
+  on_their_way = replay.events.unordered().count(event => is_write_between_servers(event.action))
+  expect outcome.write_messages == arrived + on_their_way
+}
+
 // A trial lasts a fixed number of heartbeat periods, so this bounds the time that a report takes.
 test "nine servers need at most 1,000 events a heartbeat period, at any distances" (seed: u32) {
   var rng = random.new(seed)
