@@ -36,7 +36,9 @@
 - A commit time is that of a client beside the leader, with no disk writes.
 - Commit times are shown to 0.01 ms, so one under 5 µs shows as 0.00 ms.
 - A repeated message comes up to 1 s after the original. A server's messages to itself take no time, are
-  never lost, and aren't counted. Messages per commit counts only proposals and acceptances.
+  never lost, and aren't counted.
+- Messages per commit counts only proposals and acceptances, and only those sent up to the last commit.
+  So the retries during an outage count if a commit follows them.
 - The report lists up to three rooms failing together, unless `--max-down` says otherwise. It leaves out
   the loss of every room, unless there's only one.
 - A cluster file is UTF-8, and one that starts with a byte-order mark is refused.

@@ -40,7 +40,7 @@ pub data Commit { command: Int, offered_at: Duration, at: Duration }
 pub data Outcome {
   victories: List<Victory> = [],
   commits: List<Commit> = [],  // in the order of the log
-  write_messages: Int = 0,     // proposals and acceptances between different servers
+  write_messages: Int = 0,     // proposals and acceptances between servers, up to the last commit
   waiting_clients: Int,        // how many were left waiting at the end
   deadline: Duration,          // when the run gave up on them, or would have
 }
@@ -63,6 +63,7 @@ type Simulation {
   alarms: Map<Server, Duration> = Map(),  // each node's `wake` event; any other is out of date
   command_count: Int = 0,
   uncommitted: Map<Int, Duration> = Map(),  // when each of these commands was offered
+  write_messages: Int = 0,                  // all so far, which the outcome takes at each commit
   outcome: Outcome,
 }
   // The network delivers only what a node has sent, which is all that agreement asks of it.
@@ -209,7 +210,7 @@ fn Simulation.send(edit self, envelope: Envelope) {
   proved require @system.sent.has(envelope)
 
   if envelope.from != envelope.to and envelope.message is :propose(_) | :accepted(_) {
-    @outcome.write_messages += 1
+    @write_messages += 1
   }
 
   arrivals = @scenario.conditions.arrivals(@cluster, envelope.from, envelope.to, @now, edit @rng)
@@ -237,6 +238,7 @@ fn Simulation.record_commits(edit self, server: Server, first_index: Size) {
     offered_at =
       @uncommitted.swap_remove(command) else panic("a log has a command that nobody awaits")
     @outcome.commits.push(Commit { command, offered_at, at: @now })
+    @outcome.write_messages = @write_messages
     next_offer = @now + @scenario.pause
     if next_offer < @scenario.length {
       @schedule(next_offer, :offer)
