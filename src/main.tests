@@ -62,6 +62,28 @@ test "a file that's missing or wrong exits with 2" with scenarios {
   })
 }
 
+test "a file is read as if one byte-order mark at its start weren't there" with scenarios {
+  stdout = """
+    election = all(a, b)
+    write    = all(a, b)
+    Every election quorum shares a server with every write quorum.
+
+    """
+  mark = "\u{FEFF}"
+  no_keyword = "expected room, round_trip, election or write"
+  (text, expected) = each(
+    ("{mark}{pair}", CommandResult { stdout }),
+    ("{mark}room r = a, a", bad_input("marked:1:13: the name a is already taken")),
+    ("{mark}", bad_input("marked:1:1: the election formula is missing")),
+    ("{mark}{mark}{pair}", bad_input("marked:1:1: {no_keyword}")),
+    ("{pair}{mark}", bad_input("marked:6:1: {no_keyword}")),
+  )
+  with_examples(() => {
+    write_file("marked", text)
+    expect run_command("check marked") == expected
+  })
+}
+
 test "run reports the leader and the commit times" with scenarios {
   // The election and each write take 4 ms, and the next command is offered 6 ms later.
   stdout = """
