@@ -41,7 +41,7 @@
   So the retries during an outage count if a commit follows them.
 - The report lists up to three rooms failing together, unless `--max-down` says otherwise. It leaves out
   the loss of every room, unless there's only one.
-- A cluster file is UTF-8, and one that starts with a byte-order mark is refused.
+- A cluster file is UTF-8. One byte-order mark at its start is ignored, also in an error's column.
 - Names have ASCII letters, digits, `_`, `-` and `.`, and no room or server shares one.
 - An item that `check` would spell the same way twice in one list is refused, as in `at_least(2, a, a, b)`.
   `at_least(2, a, any(a), b)` is accepted, and is checked and run as written. There are no weights.

@@ -6,6 +6,9 @@ import ./formula { Formula, Server, all_of, any_of, majority_of }
 
 const word_bytes = ascii_set_where(c => c is 'a'..='z' | 'A'..='Z' | '0'..='9' | '_' | '-' | '.')
 
+// Some editors start a file with this, and don't show it.
+const byte_order_mark = "\u{FEFF}"
+
 // A simulation lasts for hundreds of round trips, which have to fit in a Duration.
 const max_round_trip = 24h * 365
 
@@ -24,7 +27,8 @@ type Parser {
 }
 
 pub fn parse(text: Str) -> Cluster fails ParseError {
-  var parser = Parser { input: scan.new(text, scan.Comments { line: "#" }) }
+  source = text.trim_prefix(byte_order_mark)
+  var parser = Parser { input: scan.new(source, scan.Comments { line: "#" }) }
   while parser.input.skip_to_token() is not none {
     parser.statement() catch TooDeep {} {
       fail parser.input.error("the formula is nested too deeply")
