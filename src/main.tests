@@ -240,6 +240,17 @@ test "report sets a grid beside a plain majority" with scenarios {
   })
 }
 
+test "the grid's pauses are near the medians of 400 runs" with scenarios {
+  with_examples(() => {
+    report = run_command("report grid --max-down 1").stdout
+    rows = report.lines().filter(line => line.contains("goes on"))
+    for at, median in [400.0, 328.0, 288.0] {
+      pause = rows[at].words().list().last_items(2)[0]
+      expect pause.to_float() is some(ms) and (ms - median).abs() < 20.0
+    }
+  })
+}
+
 test "report lists the pairs of rooms that stop progress" with scenarios {
   with_examples(() => {
     report = run_command("report nested").stdout
