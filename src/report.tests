@@ -1,7 +1,9 @@
 import random
 import ./cluster { Machine }
 import ./cluster_file
+import ./network { Conditions, Outage }
 import ./shapes { dual, random_formula, three_rooms }
+import ./simulation { Scenario, heartbeat_period }
 
 fn own_design(cluster: Cluster) -> Design {
   Design { name: "yours", quorums: overlap.check(cluster.election, cluster.write) }
@@ -89,6 +91,40 @@ test "on any cluster, a row's verdict and its stalls are what the survivors allo
 
   expect (row[3] != "stalls") == can_write
   expect (row[4] != "stalls") == (can_write and can_elect)
+}
+
+// A slow model of the last column, which makes one whole run for each of 51 seeds.
+fn plain_pause(cluster: Cluster, leader: Server, failed: [Room]) -> Text {
+  quorums = own_design(cluster).quorums
+  beat = heartbeat_period(cluster)
+  servers = Set.of(failed.flat_map(room => cluster.servers_in(room)))
+  outage = Outage { kind: :down, servers, from: beat * 20, until: none }
+  scenario = Scenario {
+    first_leader: leader,
+    length: beat * 21,
+    client_start: :after_election,
+    pause: beat / 5,
+    conditions: Conditions { outages: [outage] },
+  }
+
+  var pauses = List<Duration>()
+  for seed in 1..=51 {
+    outcome = simulation.run(cluster, quorums, Scenario { ..scenario, seed: u64(seed) })
+    if outcome.waiting_clients > 0 { return "stalls" }
+    pauses.push(commit_times(outcome)?.longest else panic("the client has finished"))
+  }
+
+  in_ms(pauses.sorted()[25])
+}
+
+test "on any cluster, a row's pause is the median of 51 runs" (seed: u32) {
+  set_time_limit(120s)
+  var rng = random.new(seed)
+  cluster = random_cluster(edit rng)
+  choices = combinations(cluster.rooms.size, cluster.rooms.size - 1)
+  failed = choices[rng.below(choices.size)]
+  expect failure_row(cluster, own_design(cluster), failed)[4]
+    == plain_pause(cluster, cluster.servers_in(failed[0])[0], failed)
 }
 
 // The shortest round trip from the leader that takes in a quorum, in milliseconds.
