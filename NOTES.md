@@ -1,9 +1,7 @@
 # Notes
 
 ## Open questions
-- "Pause if leader dies" comes from one trial, and is mostly a random timeout of 5 to 10 heartbeat
-  periods. So a difference between two rows may only be chance. Should it be the median of many trials,
-  which would make a report slower?
+None.
 
 ## Rules that must always hold
 1. Formulas that allow an election quorum and a write quorum with no common server are refused, with a
@@ -41,6 +39,9 @@
   So the retries during an outage count if a commit follows them.
 - The report lists up to three rooms failing together, unless `--max-down` says otherwise. It leaves out
   the loss of every room, unless there's only one.
+- A pause is the commit time of the command that's held up by a failure 20 heartbeat periods into a trial.
+  The trials have the seeds 1 to 51, and the row says "stalls" if the first one stalls. Any other that
+  stalls counts as lasting until it gave up.
 - A cluster file is UTF-8. One byte-order mark at its start is ignored, also in an error's column.
 - Names have ASCII letters, digits, `_`, `-` and `.`, and no room or server shares one.
 - An item that `check` would spell the same way twice in one list is refused, as in `at_least(2, a, a, b)`.

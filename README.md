@@ -54,11 +54,11 @@ Every command makes this check. It exits with 1 if the formulas are refused, and
 
     Rooms down    Quorums   Progress                Commit if leader lives  Pause if leader dies
     east          yours     while the leader lives                 0.42 ms                stalls
-    east          majority  goes on                               25.47 ms             453.30 ms
+    east          majority  goes on                               25.47 ms             399.01 ms
     west          yours     while the leader lives                 0.42 ms                stalls
-    west          majority  goes on                               21.25 ms             399.46 ms
+    west          majority  goes on                               21.25 ms             333.97 ms
     annex         yours     while the leader lives                 0.42 ms                stalls
-    annex         majority  goes on                                4.25 ms             331.89 ms
+    annex         majority  goes on                                4.25 ms             290.32 ms
     east + west   yours     while the leader lives                 0.42 ms                stalls
     east + west   majority  stops                                   stalls                stalls
     east + annex  yours     while the leader lives                 0.42 ms                stalls
@@ -69,7 +69,8 @@ Every command makes this check. It exits with 1 if the formulas are refused, and
 So this grid commits at least ten times as fast as a majority, but can't replace a leader while any
 room is down. Progress is worked out from the formulas, and the other columns are simulated. They put
 the leader on the first server of the first room that survives, or that fails. Times are for the
-network alone, with no disk writes.
+network alone, with no disk writes. "Pause if leader dies" is the median of 51 trials with different
+seeds. Those are fixed, so the same file always gives the same report.
 
 ## Try your own faults
 
@@ -141,7 +142,7 @@ show that all three checks work.
 - That a run's commit times cover all of each client's wait. This is tried under random faults.
 - Which failures the report lists, where it puts the leader, and its times. That a row stalls just
   when the formulas say so, and that a leader without faults waits for just its nearest quorum, are
-  tried on random rooms, distances and formulas.
+  tried on random rooms, distances and formulas. So is that a pause is the median of 51 runs.
 
 ## Sizes
 

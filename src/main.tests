@@ -227,11 +227,11 @@ test "report sets a grid beside a plain majority" with scenarios {
 
     Rooms down  Quorums   Progress                Commit if leader lives  Pause if leader dies
     east        yours     while the leader lives                 0.42 ms                stalls
-    east        majority  goes on                               25.47 ms             453.30 ms
+    east        majority  goes on                               25.47 ms             399.01 ms
     west        yours     while the leader lives                 0.42 ms                stalls
-    west        majority  goes on                               21.25 ms             399.46 ms
+    west        majority  goes on                               21.25 ms             333.97 ms
     annex       yours     while the leader lives                 0.42 ms                stalls
-    annex       majority  goes on                                4.25 ms             331.89 ms
+    annex       majority  goes on                                4.25 ms             290.32 ms
     Raise --max-down to see more than 1 room fail together.
 
     """

@@ -82,7 +82,7 @@ fn failure_row(cluster: Cluster, design: Design, failed: [Room]) -> List<Text> {
     design.name,
     impact(design.quorums, cluster.machines, failed).progress,
     if_leader_lives,
-    time_or_stall(trials.after_failure(cluster, design.quorums, victim, failed)?.longest),
+    time_or_stall(trials.median_pause(cluster, design.quorums, victim, failed)),
   ]
 }
 

@@ -27,6 +27,7 @@ fn uneven_cluster() -> Cluster {
 }
 
 test "the leader is the first server of the first room that survives, or that fails" {
+  set_time_limit(120s)
   cluster = uneven_cluster()
   quorums = overlap.check(cluster.election, cluster.write)
   (first, last, name, survivor, victim) = each((0, 3, "a + d", 2, 0), (1, 4, "b + e", 0, 2))
@@ -36,7 +37,7 @@ test "the leader is the first server of the first room that survives, or that fa
   })
 
   median = in_ms(by_leader[survivor].median)
-  pause = in_ms(by_leader[victim].longest)
+  pause = plain_pause(cluster, victim, failed)
   expect failure_row(cluster, Design { name: "yours", quorums }, failed)
     == [name, "yours", "goes on", median, pause]
 
@@ -44,7 +45,7 @@ test "the leader is the first server of the first room that survives, or that fa
   for leader, times in by_leader {
     if leader != survivor { expect in_ms(times.median) != median }
 
-    if leader != victim { expect in_ms(times.longest) != pause }
+    if leader != victim { expect plain_pause(cluster, leader, failed) != pause }
   }
 }
 

@@ -12,7 +12,7 @@ pub fn commit_times(outcome: Outcome) -> CommitTimes? {
 }
 
 // The shortest time that at least this share of the times don't exceed.
-fn percentile(sorted_times: [Duration], percent: Int) -> Duration {
+pub fn percentile(sorted_times: [Duration], percent: Int) -> Duration {
   sorted_times[(sorted_times.size * percent).ceil_div(100) - 1]
 }
 
