@@ -1,4 +1,5 @@
 // Compares a team's quorums with a plain majority of the same servers.
+import parallel
 import unicode
 import ./cluster { Cluster, Room }
 import ./formula { Formula, Server, majority_of, satisfies }
@@ -59,8 +60,10 @@ fn failure_table(cluster: Cluster, designs: [Design], max_down: Int) -> Text {
   var rows: List<List<Text>> = [
     ["Rooms down", "Quorums", "Progress", "Commit if leader lives", "Pause if leader dies"],
   ]
-  for failed in combinations(cluster.rooms.size, min(max_down, most_of_interest)) {
-    for design in designs { rows.push(failure_row(cluster, design, failed)) }
+  failures = combinations(cluster.rooms.size, min(max_down, most_of_interest))
+  by_design = designs.map(design => failure_rows(cluster, design, failures))
+  for at in 0..failures.size {
+    for design_rows in by_design { rows.push(design_rows[at]) }
   }
 
   table = unicode.format_table(rows, [:left, :left, :left, :right, :right])
@@ -68,7 +71,19 @@ fn failure_table(cluster: Cluster, designs: [Design], max_down: Int) -> Text {
   "{table}Raise --max-down to see more than {max_down.with_noun("room", "rooms")} fail together.\n"
 }
 
-fn failure_row(cluster: Cluster, design: Design, failed: [Room]) -> List<Text> {
+fn failure_rows(cluster: Cluster, design: Design, failures: [List<Room>]) -> List<List<Text>> {
+  // Failures that kill the same leader are tried together, since their trials begin alike.
+  var pauses = Map<List<Room>, Duration>()
+  for victim, fatal in failures.group_by(failed => cluster.servers_in(failed[0])[0]) {
+    for failed, pause in trials.median_pauses(cluster, design.quorums, victim, fatal) {
+      pauses[failed] = pause
+    }
+  }
+
+  parallel.map(failures, failed => failure_row(cluster, design, failed, pauses.get(failed)))
+}
+
+fn failure_row(cluster: Cluster, design: Design, failed: [Room], pause: Duration?) -> List<Text> {
   if_leader_lives = if cluster.machines.find_where(machine => not failed.has(machine.room))
       is some(survivor) {
     time_or_stall(trials.after_failure(cluster, design.quorums, survivor, failed)?.median)
@@ -76,13 +91,12 @@ fn failure_row(cluster: Cluster, design: Design, failed: [Room]) -> List<Text> {
     "-"
   }
 
-  victim = cluster.servers_in(failed[0])[0]
   [
     failed.map(room => cluster.rooms[room]).join(" + "),
     design.name,
     impact(design.quorums, cluster.machines, failed).progress,
     if_leader_lives,
-    time_or_stall(trials.median_pause(cluster, design.quorums, victim, failed)),
+    time_or_stall(pause),
   ]
 }
 

@@ -9,6 +9,10 @@ fn own_design(cluster: Cluster) -> Design {
   Design { name: "yours", quorums: overlap.check(cluster.election, cluster.write) }
 }
 
+fn row_for(cluster: Cluster, design: Design, take failed: List<Room>) -> List<Text> {
+  failure_rows(cluster, design, [failed])[0]
+}
+
 // Five rooms of two servers, in which only the first server votes and the second is far from it.
 // The distances all differ, so the times show where a trial has put the leader.
 fn uneven_cluster() -> Cluster {
@@ -38,7 +42,7 @@ test "the leader is the first server of the first room that survives, or that fa
 
   median = in_ms(by_leader[survivor].median)
   pause = plain_pause(cluster, victim, failed)
-  expect failure_row(cluster, Design { name: "yours", quorums }, failed)
+  expect row_for(cluster, Design { name: "yours", quorums }, failed)
     == [name, "yours", "goes on", median, pause]
 
   // A leader on any other server would have shown.
@@ -80,7 +84,7 @@ test "on any cluster, a row's verdict and its stalls are what the survivors allo
 
   can_write = cluster.write.is_met_by(survivors)
   can_elect = cluster.election.is_met_by(survivors)
-  row = failure_row(cluster, own_design(cluster), failed)
+  row = row_for(cluster, own_design(cluster), failed)
   expect row[2]
     == if not can_write {
       "stops"
@@ -124,8 +128,17 @@ test "on any cluster, a row's pause is the median of 51 runs" (seed: u32) {
   cluster = random_cluster(edit rng)
   choices = combinations(cluster.rooms.size, cluster.rooms.size - 1)
   failed = choices[rng.below(choices.size)]
-  expect failure_row(cluster, own_design(cluster), failed)[4]
+  expect row_for(cluster, own_design(cluster), failed)[4]
     == plain_pause(cluster, cluster.servers_in(failed[0])[0], failed)
+}
+
+test "failures that are tried together each get their own pause" {
+  set_time_limit(120s)
+  cluster = uneven_cluster()
+  failures: List<List<Room>> = [[0, 1, 2], [0], [1], [0, 2, 3], [1, 4], [0, 3]]
+  pauses = failure_rows(cluster, own_design(cluster), failures).map(row => row[4])
+  expect pauses == failures.map(failed => plain_pause(cluster, 2 * failed[0], failed))
+  expect pauses[0] == "stalls" and Set.of(pauses).size == 5
 }
 
 // The shortest round trip from the leader that takes in a quorum, in milliseconds.
@@ -182,7 +195,7 @@ test "a round trip within a room of one server doesn't lengthen the pause when a
     """
   pauses = [text, "{text}\nround_trip a a = 1s"].map(file => {
     cluster = cluster_file.parse(file)
-    failure_row(cluster, own_design(cluster), [0])[4]
+    row_for(cluster, own_design(cluster), [0])[4]
   })
 
   expect pauses[0] == pauses[1]
@@ -200,5 +213,5 @@ test "on any cluster, a report's times depend only on the trips between servers"
   failed: List<Room> = [rng.below(cluster.rooms.size)]
   design = own_design(cluster)
   expect commit_time_table(padded, [design]) == commit_time_table(cluster, [design])
-  expect failure_row(padded, design, failed) == failure_row(cluster, design, failed)
+  expect row_for(padded, design, failed) == row_for(cluster, design, failed)
 }

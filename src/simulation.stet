@@ -4,7 +4,7 @@ import random
 import ./agreement { Stimulus, System }
 import ./cluster { Cluster }
 import ./formula { Server }
-import ./network { Conditions }
+import ./network { Conditions, Outage }
 import ./node { Envelope }
 import ./overlap { Quorums }
 
@@ -111,6 +111,25 @@ pub fn run(cluster: Cluster, quorums: Quorums, scenario: Scenario) -> Outcome {
   simulation.outcome
 }
 
+// Gives what `run` would for each of these sets of servers, if that set went down for good at
+// `from`. The runs are alike until then, so that part is only simulated once.
+pub fn run_each_failure(
+  cluster: Cluster,
+  quorums: Quorums,
+  scenario: Scenario,
+  failures: [Set<Server>],
+  from: Span,
+) -> List<Outcome> {
+  var beginning = Simulation(cluster, quorums, scenario)
+  beginning.run_before(from)
+  failures.map(servers => {
+    var simulation = copy beginning
+    simulation.scenario.conditions.outages.push(Outage { kind: :down, servers, from, until: none })
+    simulation.run_to_end()
+    simulation.outcome
+  })
+}
+
 fn Simulation.new(cluster: Cluster, quorums: Quorums, scenario: Scenario) -> Simulation {
   size = cluster.machines.size
   round_trips =
@@ -143,10 +162,14 @@ fn Simulation.start_clients(edit self) {
   for _ in 0..@scenario.clients { @schedule(@now, :offer) }
 }
 
-fn Simulation.run_to_end(edit self) {
-  while @outcome.waiting_clients > 0 {
-    event = @events.pop(is_earlier) else return  // Every server is down for good.
-    if event.at >= @outcome.deadline { return }
+fn Simulation.run_to_end(edit self) { @run_before(@outcome.deadline) }
+
+// Stops sooner if the clients finish, or if no event is left because every server is down for good.
+fn Simulation.run_before(edit self, end: Duration) {
+  require end <= @outcome.deadline
+
+  while @outcome.waiting_clients > 0 and @events.peek() is some(next) and next.at < end {
+    event = @events.pop(is_earlier) else panic("there's a next event")
     @now = event.at
     @perform(event.action)
   }

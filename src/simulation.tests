@@ -345,6 +345,22 @@ test "nine servers need at most 1,000 events a heartbeat period, at any distance
   }
 }
 
+test "runs that share their beginning end just as separate runs do" (seed: u32) {
+  set_time_limit(120s)
+  var rng = random.new(seed)
+  election = random_formula(edit rng, 9, 3)
+  cluster = cluster_with(election, dual(election))
+  quorums = overlap.check(cluster.election, cluster.write)
+  scenario = Scenario { ..calm(), pause: 100ms, conditions: storm(edit rng), seed }
+  failures = List.filled_by(3, _ => set_of_bits(rng.below(512)))
+  from = 1ms * rng.between(1, 2500)
+  expect run_each_failure(cluster, quorums, scenario, failures, from) == failures.map(servers => {
+    var separate = copy scenario
+    separate.conditions.outages.push(Outage { kind: :down, servers, from, until: none })
+    run(cluster, quorums, separate)
+  })
+}
+
 test "a seed repeats a run" {
   var rng = random.new(5)
   scenario = Scenario { ..calm(), conditions: storm(edit rng) }

@@ -1,9 +1,10 @@
 // The standard simulated runs that a report is made of.
+import parallel
 import ./cluster { Cluster, Room }
 import ./formula { Server }
 import ./network { Conditions, Outage }
 import ./overlap { Quorums }
-import ./simulation { Outcome, Scenario, heartbeat_period }
+import ./simulation { Outcome, Scenario, Span, heartbeat_period }
 import ./summary { CommitTimes, commit_times, percentile }
 
 // Times are counted in heartbeat periods, so that a trial suits rooms at any distance.
@@ -29,14 +30,10 @@ pub fn without_faults(cluster: Cluster, quorums: Quorums, leader: Server) -> Out
   simulation.run(cluster, quorums, scenario(cluster, leader))
 }
 
-fn failure_of(cluster: Cluster, rooms: [Room]) -> Outage {
-  servers = Set.of(rooms.flat_map(room => cluster.servers_in(room)))
-  Outage {
-    kind: :down,
-    servers,
-    from: heartbeat_period(cluster) * beats_before_failure,
-    until: none,
-  }
+fn failure_time(cluster: Cluster) -> Span { heartbeat_period(cluster) * beats_before_failure }
+
+fn servers_of(cluster: Cluster, rooms: [Room]) -> Set<Server> {
+  Set.of(rooms.flat_map(room => cluster.servers_in(room)))
 }
 
 // Elects `leader`, and then stops some rooms for good. Returns the times of the commits that came
@@ -47,49 +44,64 @@ pub fn after_failure(
   leader: Server,
   failed: [Room],
 ) -> CommitTimes? {
-  outage = failure_of(cluster, failed)
-  conditions = Conditions { outages: [outage] }
+  from = failure_time(cluster)
+  servers = servers_of(cluster, failed)
+  conditions = Conditions { outages: [Outage { kind: :down, servers, from, until: none }] }
   var outcome =
     simulation.run(cluster, quorums, Scenario { ..scenario(cluster, leader), conditions })
   if outcome.waiting_clients > 0 { return none }
 
-  outcome.commits.retain(commit => commit.at >= outage.from)
+  outcome.commits.retain(commit => commit.at >= from)
   commit_times(outcome) else panic("the client keeps offering commands after the failure")
 }
 
-// The median time of the command that's held up when `leader` fails along with some rooms. Returns
-// none if the first trial stalls.
-pub fn median_pause(
+// For each set of rooms that `leader` may fail with, the median time of the command that's held up.
+// A failure is left out if its first trial stalls.
+pub fn median_pauses(
   cluster: Cluster,
   quorums: Quorums,
   leader: Server,
-  failed: [Room],
-) -> Duration? {
-  outage = failure_of(cluster, failed)
-  usual = scenario(cluster, leader)
-
-  // The client stops after the first command that commits after the failure.
-  brief = Scenario {
-    ..usual,
-    length: outage.from + usual.pause,
-    conditions: Conditions { outages: [outage] },
+  failures: [List<Room>],
+) -> Map<List<Room>, Duration> {
+  var survivable = List<List<Room>>()
+  for at, outcome in until_recovery(cluster, quorums, leader, failures, seed: 1) {
+    if outcome.waiting_clients == 0 { survivable.push(failures[at]) }
   }
 
-  if simulation.run(cluster, quorums, brief).waiting_clients > 0 { return none }
+  var medians = Map<List<Room>, Duration>()
+  if survivable.is_empty() { return medians }
 
-  pauses = List.filled_by(pause_trials, trial => {
-    pause_after(outage, simulation.run(cluster, quorums, Scenario {
-      ..copy brief,
-      seed: u64(trial + 1),
-    }))
+  from = failure_time(cluster)
+  by_trial = parallel.filled_by(pause_trials, trial => {
+    until_recovery(cluster, quorums, leader, survivable, seed: u64(trial + 1))
+      .map(outcome => pause_after(from, outcome))
   })
 
-  percentile(pauses.sorted(), 50)
+  for at, failed in survivable {
+    medians[failed] = percentile(by_trial.map(pauses => pauses[at]).sorted(), 50)
+  }
+
+  medians
+}
+
+// Makes one trial of each failure, which ends with the first commit after it.
+fn until_recovery(
+  cluster: Cluster,
+  quorums: Quorums,
+  leader: Server,
+  failures: [List<Room>],
+  seed: u64,
+) -> List<Outcome> {
+  from = failure_time(cluster)
+  usual = scenario(cluster, leader)
+  brief = Scenario { ..usual, length: from + usual.pause, seed }
+  servers = failures.map(failed => servers_of(cluster, failed))
+  simulation.run_each_failure(cluster, quorums, brief, servers, from)
 }
 
 // A trial that stalls by bad luck still counts, with all the time that it waited.
-fn pause_after(outage: Outage, outcome: Outcome) -> Duration {
-  if outcome.waiting_clients > 0 { return outcome.deadline - outage.from }
+fn pause_after(failed_at: Duration, outcome: Outcome) -> Duration {
+  if outcome.waiting_clients > 0 { return outcome.deadline - failed_at }
   last = outcome.commits.last() else panic("a client finishes with a commit")
   last.at - last.offered_at
 }

@@ -3,6 +3,7 @@ import ./cluster_file
 import ./overlap
 import ./room_failures { impact }
 import ./shapes { cluster_with, dual, random_formula }
+import ./simulation { Commit }
 
 test "a simulated failure stalls just when the formulas say that it will" (seed: u32) {
   set_time_limit(120s)
@@ -37,4 +38,9 @@ test "an election gets past a large dead room to a farther one" {
     """)
   quorums = overlap.check(cluster.election, cluster.write)
   expect after_failure(cluster, quorums, 1, [1]) is not none
+}
+
+test "a trial that stalls counts as a long pause, and not as its last quick commit" {
+  commits: List<Commit> = [Commit { command: 0, offered_at: 990ms, at: 994ms }]
+  expect pause_after(1s, Outcome { commits, waiting_clients: 1, deadline: 11s }) == 10s
 }

@@ -1,5 +1,5 @@
 #!/bin/sh
-# Runs the built program on a cluster of 105 servers, and on a busy run with faults.
+# Runs the built program on a cluster of 105 servers, on a busy run with faults, and on nine rooms.
 set -e
 
 rooms="r1 r2 r3 r4 r5"
@@ -28,3 +28,15 @@ test "$(grep -c 'stalls' out)" = 0
 "$PROGRAM" run nested --for 5s --clients 20 --loss 2 --repeats 5 --down r1@1s..3s --cut r2@2s..4s > out
 grep -q '^Committed .* the last at [45]\.' out
 test "$(grep -c 'Stalled' out)" = 0
+
+for a in $(seq 9); do
+  echo "room r$a = s$a"
+  for b in $(seq $((a - 1))); do echo "round_trip r$a r$b = $((3 * (a - b)))ms"; done
+done > nine
+everyone=$(seq -s ', ' -f 's%g' 9)
+{ echo "election = at_least(7, $everyone)"; echo "write = at_least(3, $everyone)"; } >> nine
+
+# Its trials run on several cores, and still give the same report. Only 84 sets of three rooms stall.
+"$PROGRAM" report nine > out
+"$PROGRAM" report nine | cmp - out
+test "$(grep -c 'stalls$' out)" = 84
