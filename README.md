@@ -146,8 +146,10 @@ show that all three checks work.
 
 ## Sizes
 
-On four cores, a report on nine servers takes under a second: 0.05 s in three rooms, and 0.5 s in nine,
-or just over a second there with `--max-down 8`. One on 105 servers in five rooms takes 10 to 15 seconds.
+On four cores, a report on nine servers takes under a second: 0.05 s in three rooms, and 0.5 s in nine.
+Nine rooms take 1 to 2 seconds on one core, or with `--max-down 8`. A report on 105 servers in five
+rooms takes 10 to 15 seconds.
+
 Checking a majority of 301 servers takes under a second, and so does rows against columns on a 30 × 30
 grid. The check is exact, so some shapes take exponential time. If both quorums are a whole row and a
 whole column, it takes 2 seconds and 600 MB on 7 × 7, and over 7 GB on 8 × 8. Logs are never compacted,
