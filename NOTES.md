@@ -14,6 +14,9 @@ None.
 6. A room failure is reported as stopping progress exactly when it does.
 7. A run never gives up while an outage is still due to end within an hour after `--for` is up.
 8. In `run`, a command's commit time covers all of its client's wait, with or without a leader.
+9. The counts in `risk` are exact: the example causes its outcome, and no fewer servers, or rooms, can.
+10. A server that's out of service is never up, and never counts among the failed.
+11. `check`, `report` and `run` give the same results, as quickly, with or without valid `downtime` lines.
 
 ## Other rules
 - A reply is missing after twice the round trip of the slowest chosen server that hadn't yet replied, and
@@ -47,4 +50,10 @@ None.
 - An item that `check` would spell the same way twice in one list is refused, as in `at_least(2, a, a, b)`.
   `at_least(2, a, any(a), b)` is accepted, and is checked and run as written. There are no weights.
 - A round trip is from 1 µs to a year, and a formula nests at most 1,000 deep.
-- The check may take exponential time, and logs are never compacted. The sizes in README.md are enough.
+- A share has digits on both sides of any point, and no space before its `%`. So `.5%`, `5.%` and `5 %` are
+  mistakes, and so is a share that's over 100 by however little. `downtime` can still name a room or a server.
+- `risk` looks for a mistake in `--without` before it checks the overlap, as `run` does with its options.
+- Minutes a year are calculated in floating point, so a figure that's halfway between two hundredths may
+  show as either. One under 0.005 shows as 0.00.
+- The check and `risk` may take exponential time, and logs are never compacted. The sizes in README.md are
+  enough.
