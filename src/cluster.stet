@@ -4,6 +4,8 @@ import ./formula { Formula, Server }
 // A room's position in the cluster, counted from 0.
 pub type Room = Size
 
+pub type Percent = F64 where 0.0 <= it <= 100.0, "must be from 0 to 100"
+
 pub data Machine { name: Text, room: Room }
 
 pub data Cluster {
@@ -12,6 +14,7 @@ pub data Cluster {
   round_trips: Map<(Room, Room), Duration>,  // has each pair of rooms in both orders
   election: Formula,
   write: Formula,
+  downtimes: Map<Text, Percent> = Map(),  // by name, for the rooms and servers that have a line
 }
 
 // The servers that a name stands for, which is that of a server or of a room.

@@ -1,7 +1,7 @@
 // Reads a cluster file. README.md describes the format.
 import scan { ParseError, Scanner }
 import time
-import ./cluster { Cluster, Machine, Room, servers_named }
+import ./cluster { Cluster, Machine, Percent, Room, servers_named }
 import ./formula { Formula, Server, all_of, any_of, majority_of }
 
 const word_bytes = ascii_set_where(c => c is 'a'..='z' | 'A'..='Z' | '0'..='9' | '_' | '-' | '.')
@@ -24,6 +24,7 @@ type Parser {
   round_trips: Map<(Room, Room), Duration> = Map(),
   election: Formula? = none,
   write: Formula? = none,
+  downtimes: Map<Text, Percent> = Map(),
 }
 
 pub fn parse(text: Str) -> Cluster fails ParseError {
@@ -39,13 +40,14 @@ pub fn parse(text: Str) -> Cluster fails ParseError {
 }
 
 fn Parser.statement(edit self) {
-  expected = "room, round_trip, election or write"
+  expected = "room, round_trip, election, write or downtime"
   keyword = @word(expected)
   match keyword.text {
     "room" => @room()
     "round_trip" => @round_trip()
     "election" => @election = @definition(keyword, is_defined: @election is not none)
     "write" => @write = @definition(keyword, is_defined: @write is not none)
+    "downtime" => @downtime()
     else => fail @error(keyword, "expected {expected}")
   }
 }
@@ -161,6 +163,38 @@ fn Parser.find_servers(self, name: Word) -> List<Server> {
     else fail @error(name, "no server or room above is named {name.text}")
 }
 
+// downtime annex = 2%
+fn Parser.downtime(edit self) {
+  name = @word("a server or a room")
+  _ = @find_servers(name)
+  if @downtimes.has(name.text) {
+    fail @error(name, "the downtime of {name.text} is given twice")
+  }
+
+  @input.expect_token("=")
+
+  expected = "a share from 0% to 100%, such as 0.5%"
+  number = @word(expected)
+  share = parse_share(number.text) else fail @error(number, "expected {expected}")
+  if not @input.eat("%") { fail @error(number, "expected {expected}") }
+  @downtimes[name.text] = share
+}
+
+// Reads digits with an optional decimal part, from 0 to 100.
+fn parse_share(text: Str) -> Percent? {
+  (whole, after_point) = text.cut('.')
+  decimals = after_point else "0"
+  if not is_digits(whole) or not is_digits(decimals) { return none }
+
+  // A number that's barely over 100 would be rounded down to it.
+  if whole.to_int() == 100 and decimals.bytes.any(digit => digit != '0') { return none }
+  Percent.of(try text.to_float())
+}
+
+fn is_digits(text: Str) -> Bool {
+  not text.is_empty() and text.bytes.all(byte => byte.is_digit())
+}
+
 fn Parser.finish(self) -> Cluster {
   election = @election else fail @input.error("the election formula is missing")
   write = @write else fail @input.error("the write formula is missing")
@@ -173,7 +207,14 @@ fn Parser.finish(self) -> Cluster {
     }
   }
 
-  Cluster { rooms: @rooms, machines: @machines, round_trips: @round_trips, election, write }
+  Cluster {
+    rooms: @rooms,
+    machines: @machines,
+    round_trips: @round_trips,
+    election,
+    write,
+    downtimes: @downtimes,
+  }
 }
 
 fn Parser.word(edit self, expected: Str) -> Word {

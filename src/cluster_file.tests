@@ -79,7 +79,7 @@ test "a mistake in a formula is reported where it is" {
 
 test "a mistake in the rooms is reported where it is" {
   (text, expected) = each(
-    ("rooms r = a", "1:1: expected room, round_trip, election or write"),
+    ("rooms r = a", "1:1: expected room, round_trip, election, write or downtime"),
     ("room r = a, a", "1:13: the name a is already taken"),
     ("room r = r", "1:10: the name r is already taken"),
     ("room r =", "1:9: expected a server's name"),
@@ -105,6 +105,74 @@ test "the ends of each range are accepted" {
   }
 }
 
+const plain_file = "{three_rooms}election = e1\nwrite = e1\n"
+
+test "downtime lines are kept by name, and change nothing else" {
+  cluster = parse("{plain_file}downtime annex = 2%\ndowntime a1=0.5% # old\ndowntime w3 = 10%")
+  expect cluster.downtimes == Map.of_pairs([("annex", 2.0), ("a1", 0.5), ("w3", 10.0)])
+  expect Cluster { ..cluster, downtimes: Map() } == parse(plain_file)
+}
+
+test "a share is digits with an optional decimal part, from 0 to 100" {
+  zeros = "0".repeat(400)
+  for (text, share) in [
+    ("0", 0.0),
+    ("100", 100.0),
+    ("99.75", 99.75),
+    ("{zeros}7.50", 7.5),
+    ("100.{zeros}", 100.0),
+    ("0.{zeros}1", 0.0),
+  ] {
+    expect parse("{plain_file}downtime e1 = {text}%").downtimes.get("e1") == share
+  }
+}
+
+test "any other share is a mistake" {
+  zeros = "0".repeat(400)
+  share = each(
+    "",
+    "%",
+    "5",
+    "5 %",
+    ".5%",
+    "5.%",
+    "1.2.3%",
+    "-0%",
+    "+1%",
+    "1e1%",
+    "1.0e1%",
+    "1_0%",
+    "0,5%",
+    "nan%",
+    "101%",
+    "100.01%",
+    "100.{zeros}1%",
+    "{zeros}100.{zeros}1%",
+    "1{zeros}%",
+  )
+  expect problem("{plain_file}downtime e1 = {share}")
+    == "12:15: expected a share from 0% to 100%, such as 0.5%"
+}
+
+test "a downtime line needs a name that's declared above, and has no line yet" {
+  (lines, expected) = each(
+    ("downtime = 1%", "2:10: expected a server or a room"),
+    ("downtime b = 1%\nroom s = b", "2:10: no server or room above is named b"),
+    ("downtime r = 1%\ndowntime r = 1%", "3:10: the downtime of r is given twice"),
+    ("downtime a = 0%\ndowntime a = 2%", "3:10: the downtime of a is given twice"),
+  )
+  expect problem("room r = a\n{lines}") == expected
+}
+
+test "a room or a server can still be named downtime" {
+  text = each(
+    "room downtime = a\nelection = a\nwrite = all(downtime)",
+    "room r =\ndowntime\nelection = downtime\nwrite =\ndowntime",
+  )
+  expect parse(text).downtimes.is_empty()
+  expect parse("{text}\ndowntime downtime = 3%").downtimes.get("downtime") == 3.0
+}
+
 test "a formula nests at most 1,000 deep" {
   (depth, expected) = each((1000, "none"), (1001, "3:4013: the formula is nested too deeply"))
   formula = "all(".repeat(depth) + "a" + ")".repeat(depth)
@@ -116,7 +184,11 @@ test "runaway nesting is refused" {
 }
 
 test "a damaged file is read or refused, without a panic" (position: u16, new_byte: u8?) {
-  var bytes = concat([three_rooms, "election = at_least(2, any(east), w1, a1)\nwrite = all(west)"])
+  var bytes = concat([
+    three_rooms,
+    "election = at_least(2, any(east), w1, a1)\nwrite = all(west)",
+    "\ndowntime w1 = 0.5%",
+  ])
   index = Int(position) % bytes.size
   if new_byte is some(byte) { bytes[index] = byte } else { bytes.truncate(index) }
   _ = problem(bytes.utf8_lossy())

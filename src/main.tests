@@ -70,7 +70,7 @@ test "a file is read as if one byte-order mark at its start weren't there" with 
 
     """
   mark = "\u{FEFF}"
-  no_keyword = "expected room, round_trip, election or write"
+  no_keyword = "expected room, round_trip, election, write or downtime"
   (text, expected) = each(
     ("{mark}{pair}", CommandResult { stdout }),
     ("{mark}room r = a, a", bad_input("marked:1:13: the name a is already taken")),
@@ -81,6 +81,19 @@ test "a file is read as if one byte-order mark at its start weren't there" with 
   with_examples(() => {
     write_file("marked", text)
     expect run_command("check marked") == expected
+  })
+}
+
+test "check, report and run check downtime lines, but don't use them" with scenarios {
+  command = each("check", "report --max-down 1", "run --for 1s --loss 5")
+  with_examples(() => {
+    write_file("shares", concat([grid, "downtime east = 100%\ndowntime e1 = 0%\n"]))
+    expect run_command("{command} shares")
+      == CommandResult { stdout: run_command("{command} grid").stdout }
+
+    write_file("twice", concat([grid, "downtime annex = 2%\ndowntime annex = 3%\n"]))
+    expect run_command("{command} twice")
+      == bad_input("twice:16:10: the downtime of annex is given twice")
   })
 }
 

@@ -1,9 +1,7 @@
 // The simulated network, which delays, loses and repeats messages, and has outages.
 import random
-import ./cluster { Cluster }
+import ./cluster { Cluster, Percent }
 import ./formula { Server }
-
-pub type Percent = F64 where 0.0 <= it <= 100.0, "must be from 0 to 100"
 
 pub const default_jitter: Percent = 10.0
 

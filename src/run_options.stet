@@ -1,9 +1,9 @@
 // The options of the `run` command, and the scenario that they describe.
 import cli
 import time
-import ./cluster { Cluster, servers_named }
+import ./cluster { Cluster, Percent, servers_named }
 import ./formula { Server }
-import ./network { Conditions, Outage, OutageKind, Percent, default_jitter }
+import ./network { Conditions, Outage, OutageKind, default_jitter }
 import ./simulation { ClientCount, Scenario, Span }
 
 pub data RunOptions {
