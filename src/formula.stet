@@ -53,6 +53,12 @@ pub fn majority_of(take parts: List<Formula>) -> Formula {
   :at_least(parts.size / 2 + 1, parts)
 }
 
+// Its quorums are exactly the sets that meet each of `formula`'s, so the two only just overlap.
+pub fn dual(formula: Formula) -> Formula {
+  :at_least(needed, parts) = formula else return formula
+  :at_least(parts.size - needed + 1, parts.map(part => dual(part)))
+}
+
 pub fn Formula.is_met_by(self, servers: Set<Server>) -> Bool {
   claim result == satisfies(servers, self)
 

@@ -1,8 +1,7 @@
 import random
-import ./formula { all_of, any_of, majority_of }
+import ./formula { all_of, any_of, dual, majority_of }
 import ./shapes {
-  any_column, any_row, dual, first_servers, majority_of_majorities, random_formula, servers,
-  set_of_bits,
+  any_column, any_row, first_servers, majority_of_majorities, random_formula, servers, set_of_bits,
 }
 
 fn split_of(election: Formula, write: Formula) -> Split? {

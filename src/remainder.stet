@@ -4,6 +4,14 @@ import ./formula { Formula, Server, satisfies }
 pub fn with_server(formula: Formula, server: Server) -> Formula { given(formula, server, true) }
 pub fn without_server(formula: Formula, server: Server) -> Formula { given(formula, server, false) }
 
+// What's left of a formula if no other servers can take part.
+pub fn limited_to(formula: Formula, available: Set<Server>) -> Formula {
+  match formula {
+    :server(server) => if available.has(server) { formula } else { constant(false) }
+    :at_least(needed, parts) => simplified(needed, parts.map(part => limited_to(part, available)))
+  }
+}
+
 // What's left of a formula once it's known whether `server` takes part.
 fn given(formula: Formula, server: Server, takes_part: Bool) -> Formula {
   // No quorum is lost, unless it had a server that doesn't take part.

@@ -1,8 +1,9 @@
 import random
 import ./cluster { Machine }
 import ./cluster_file
+import ./formula { dual }
 import ./network { Conditions, Outage }
-import ./shapes { dual, random_formula, three_rooms }
+import ./shapes { random_formula, three_rooms }
 import ./simulation { Scenario, heartbeat_period }
 
 fn own_design(cluster: Cluster) -> Design {

@@ -56,9 +56,3 @@ pub const three_rooms = """
 pub fn cluster_with(election: Formula, write: Formula) -> Cluster {
   Cluster { ..cluster_file.parse("{three_rooms}election = e1\nwrite = e1"), election, write }
 }
-
-// Its quorums are exactly the sets that meet each of `formula`'s, so the two only just overlap.
-pub fn dual(formula: Formula) -> Formula {
-  :at_least(needed, parts) = formula else return formula
-  :at_least(parts.size - needed + 1, parts.map(part => dual(part)))
-}

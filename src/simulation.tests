@@ -1,12 +1,12 @@
 import runtime
 import sim
 import tasks
-import ./formula { Formula, all_of, any_of, majority_of }
+import ./formula { Formula, all_of, any_of, dual, majority_of }
 import ./network { Outage, OutageKind }
 import ./overlap
 import ./shapes {
-  any_column, any_row, cluster_with, dual, first_servers, majority_of_majorities, random_formula,
-  row, servers, set_of_bits,
+  any_column, any_row, cluster_with, first_servers, majority_of_majorities, random_formula, row,
+  servers, set_of_bits,
 }
 
 fn calm(outages: [Outage] = []) -> Scenario {

@@ -1,8 +1,9 @@
 import random
 import ./cluster_file
+import ./formula { dual }
 import ./overlap
 import ./room_failures { impact }
-import ./shapes { cluster_with, dual, random_formula }
+import ./shapes { cluster_with, random_formula }
 import ./simulation { Commit }
 
 test "a simulated failure stalls just when the formulas say that it will" (seed: u32) {
