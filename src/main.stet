@@ -6,6 +6,7 @@ import ./cluster { Cluster }
 import ./cluster_file
 import ./overlap { Quorums }
 import ./report
+import ./risk { RiskOptions, risk_table }
 import ./run_options { RunOptions }
 import ./simulation
 import ./summary
@@ -15,7 +16,8 @@ type Command =
   | check(file: cli.File)  // check that elections and writes always overlap
   // compare commit times and room failures with a majority's
   | report(file: cli.File, ReportOptions)
-  | run(file: cli.File, RunOptions)  // simulate one run, with the faults that you choose
+  | risk(file: cli.File, RiskOptions)  // show how few failures break a design, and for how long
+  | run(file: cli.File, RunOptions)    // simulate one run, with the faults that you choose
 
 data ReportOptions {
   max_down: RoomCount = 3,  // the most rooms that fail together
@@ -56,6 +58,12 @@ fn compare(cluster: Cluster, options: ReportOptions) {
   Console.print(report.compare(cluster, checked_quorums(cluster), options.max_down).trim_end())
 }
 
+fn assess(cluster: Cluster, options: RiskOptions) {
+  in_service = Set.of(List.filled_by(cluster.machines.size, server => Size(server)))
+  table = risk_table(cluster, checked_quorums(cluster), in_service, options.default_shares())
+  Console.print(table.trim_end())
+}
+
 fn run(cluster: Cluster, options: RunOptions) {
   scenario = options.scenario(cluster) catch e { fail Failure.bad_input(e.message) }
   outcome = simulation.run(cluster, checked_quorums(cluster), scenario)
@@ -67,6 +75,7 @@ fn main() -> u8 {
   match command {
     :check(file) => check(load(file))
     :report(file, options) => compare(load(file), options)
+    :risk(file, options) => assess(load(file), options)
     :run(file, options) => run(load(file), options)
   } catch failure {
     match failure {

@@ -8,15 +8,17 @@ import ./room_failures { combinations, impact }
 import ./summary { commit_times, in_ms, messages_per_commit }
 import ./trials
 
-type Design { name: Text, quorums: Quorums }
+pub data Design { name: Text, quorums: Quorums }
 
 // `max_down` is the most rooms that fail together.
 pub fn compare(cluster: Cluster, quorums: Quorums, max_down: Int) -> Text {
-  designs = [
-    Design { name: "yours", quorums },
-    Design { name: "majority", quorums: plain_majority(cluster) },
-  ]
+  designs = beside_majority(cluster, quorums)
   commit_time_table(cluster, designs) + "\n" + failure_table(cluster, designs, max_down)
+}
+
+// The two designs that are compared.
+pub fn beside_majority(cluster: Cluster, quorums: Quorums) -> List<Design> {
+  [Design { name: "yours", quorums }, Design { name: "majority", quorums: plain_majority(cluster) }]
 }
 
 fn plain_majority(cluster: Cluster) -> Quorums {
