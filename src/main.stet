@@ -59,7 +59,7 @@ fn compare(cluster: Cluster, options: ReportOptions) {
 }
 
 fn assess(cluster: Cluster, options: RiskOptions) {
-  in_service = Set.of(List.filled_by(cluster.machines.size, server => Size(server)))
+  in_service = options.servers_in_service(cluster) catch e { fail Failure.bad_input(e.message) }
   table = risk_table(cluster, checked_quorums(cluster), in_service, options.default_shares())
   Console.print(table.trim_end())
 }

@@ -403,3 +403,47 @@ test "risk refuses shares that make no sense" with scenarios {
       == bad_input("twice:16:10: the downtime of annex is given twice")
   })
 }
+
+test "risk takes rooms and servers out of service, and their names may overlap" with scenarios {
+  stdout = """
+    Outcome          Quorums   Minutes a year  Rooms  Servers  Example
+    writes stop      yours           11642.41      1        1  w1
+    writes stop      majority        26758.81      1        1  w1
+    elections stop   yours           11642.41      1        1  w1
+    elections stop   majority        26758.81      1        1  w1
+    a write is lost  yours                  -      2        4  w1, w3, a1, a2
+    a write is lost  majority               -      2        5  w1, w3, a1, a2, a3
+
+    """
+  with_examples(() => {
+    expect run_command("risk nested --without east,w2 --without e1") == CommandResult { stdout }
+  })
+}
+
+test "risk shows an outcome that already holds, and a write that can't be lost" with scenarios {
+  stdout = """
+    Outcome          Quorums   Minutes a year  Rooms  Servers  Example
+    writes stop      yours          525600.00      0        0  -
+    writes stop      majority         2340.53      1        2  e1, e3
+    elections stop   yours            1732.42      1        2  e1, e3
+    elections stop   majority         2340.53      1        2  e1, e3
+    a write is lost  yours                  -      -        -  -
+    a write is lost  majority               -      3        5  e1, e3, w2, w3, a2
+
+    """
+  with_examples(() => {
+    expect run_command("risk grid --without e2,w1,a1") == CommandResult { stdout }
+  })
+}
+
+test "risk refuses an unknown or empty name, before it checks the overlap" with scenarios {
+  file = each("grid", "unsafe")
+  with_examples(() => {
+    expect run_command("risk {file} --without east --without w1,north")
+      == bad_input("--without w1,north: no server or room is named north")
+    for names in ["", "e1,", ",e1", "e1,,w1"] {
+      expect run_command("risk {file} --without={names}")
+        == bad_input("--without {names}: write it like east,w2")
+    }
+  })
+}

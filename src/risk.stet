@@ -1,26 +1,47 @@
 // The `risk` command, which shows how few failures break a design, and for how long.
 import cli
 import unicode
-import ./cluster { Cluster, Percent }
+import ./cluster { Cluster, Percent, servers_named }
 import ./downtime { DefaultShares, chance_of }
 import ./formula { Server }
 import ./hazards { Hazard }
 import ./overlap { Quorums }
 import ./report { Design, beside_majority }
+import ./run_options { InvalidOption }
 
 const minutes_a_year = 525_600.0
 
 pub data RiskOptions {
   server_downtime: Percent = 1.0,  // how much of the time a server is down, if the file doesn't say
   room_downtime: Percent = 0.1,    // how much of the time a room is down, if the file doesn't say
+  without: List<Text>,             // take rooms or servers out of service, as in east,w2
 }
 
 pub RiskOptions is cli.Cli {
-  server_downtime as "--server-downtime PERCENT", room_downtime as "--room-downtime PERCENT"
+  server_downtime as "--server-downtime PERCENT",
+  room_downtime as "--room-downtime PERCENT",
+  without as "--without NAMES"
 }
 
 pub fn RiskOptions.default_shares(self) -> DefaultShares {
   DefaultShares { server: @server_downtime, room: @room_downtime }
+}
+
+pub fn RiskOptions.servers_in_service(self, cluster: Cluster) -> Set<Server> {
+  var in_service = Set.of(List.filled_by(cluster.machines.size, server => Server(server)))
+  for names in @without {
+    for name in names.split(',') {
+      if name.is_empty() {
+        fail InvalidOption { message: "--without {names}: write it like east,w2" }
+      }
+
+      named = servers_named(name, cluster.rooms, cluster.machines)
+        else fail InvalidOption { message: "--without {names}: no server or room is named {name}" }
+      in_service.remove_all(Set.of(named))
+    }
+  }
+
+  in_service
 }
 
 pub fn risk_table(
