@@ -79,7 +79,10 @@ fn simplified(needed: Int, take parts: List<Formula>) -> Formula {
   }
 
   certain = parts.count(part => is_certain(part))
-  open = parts.filter(part => not is_certain(part) and not is_impossible(part))
+
+  // `filter` would copy each part, which is quadratic in how deep the formula nests.
+  var open = parts
+  open.retain(part => not is_certain(part) and not is_impossible(part))
   if needed <= certain { return constant(true) }
   if needed - certain > open.size { return constant(false) }
   :at_least(needed - certain, open)
