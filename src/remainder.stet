@@ -30,6 +30,17 @@ fn given(formula: Formula, server: Server, takes_part: Bool) -> Formula {
     }
   }
 
+  // What's left doesn't depend on `server` any more.
+  claim every rest: Set<Server> {
+    every whole: Set<Server> {
+      if satisfies(whole, formula)
+          and whole.has(server) == takes_part
+          and completes(rest, whole, server, false) {
+        satisfies(rest, result)
+      }
+    }
+  }
+
   match formula {
     :server(named) => if named == server { constant(takes_part) } else { formula }
     :at_least(needed, parts) => {
@@ -42,6 +53,16 @@ fn given(formula: Formula, server: Server, takes_part: Bool) -> Formula {
         }
       } by {
         count_in_step(left, rest, parts, whole)
+      }
+
+      prove every rest: Set<Server> {
+        every whole: Set<Server> {
+          if whole.has(server) == takes_part and completes(rest, whole, server, false) {
+            parts.count(part => satisfies(whole, part)) <= left.count(part => satisfies(rest, part))
+          }
+        }
+      } by {
+        count_in_step(parts, whole, left, rest)
       }
 
       simplified(needed, left)
@@ -68,7 +89,12 @@ proof fn count_in_step(
   }
 }
 
-spec fn completes(whole: Set<Server>, rest: Set<Server>, server: Server, takes_part: Bool) -> Bool {
+pub spec fn completes(
+  whole: Set<Server>,
+  rest: Set<Server>,
+  server: Server,
+  takes_part: Bool,
+) -> Bool {
   whole.has(server) == takes_part and every other in rest { other == server or whole.has(other) }
 }
 
