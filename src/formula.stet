@@ -29,6 +29,18 @@ pub spec fn has_none_to_spare(servers: Set<Server>, formula: Formula) -> Bool {
   every server in servers { is_needed(server, servers, formula) }
 }
 
+pub spec fn names_only(formula: Formula, servers: Set<Server>) -> Bool {
+  match formula {
+    :server(server) => servers.has(server)
+    :at_least(_, parts) => every part in parts { names_only(part, servers) }
+  }
+}
+
+// Each of `everyone` is in just one of the two sets.
+pub spec fn divides(everyone: Set<Server>, first: Set<Server>, second: Set<Server>) -> Bool {
+  every server in everyone { first.has(server) != second.has(server) }
+}
+
 pub fn all_of(take parts: List<Formula>) -> Formula {
   claim every servers: Set<Server> {
     satisfies(servers, result) == every part in parts { satisfies(servers, part) }
@@ -55,6 +67,20 @@ pub fn majority_of(take parts: List<Formula>) -> Formula {
 
 // Its quorums are exactly the sets that meet each of `formula`'s, so the two only just overlap.
 pub fn dual(formula: Formula) -> Formula {
+  claim every everyone: Set<Server> {
+    if names_only(formula, everyone) { names_only(result, everyone) }
+  }
+
+  claim every everyone: Set<Server> {
+    every down: Set<Server> {
+      every up: Set<Server> {
+        if names_only(formula, everyone) and divides(everyone, down, up) {
+          satisfies(down, result) != satisfies(up, formula)
+        }
+      }
+    }
+  }
+
   :at_least(needed, parts) = formula else return formula
   :at_least(parts.size - needed + 1, parts.map(part => dual(part)))
 }

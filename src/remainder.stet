@@ -1,14 +1,25 @@
 // What's left of a formula as its servers are settled, for searches that take one server at a time.
-import ./formula { Formula, Server, satisfies }
+import ./formula { Formula, Server, names_only, satisfies }
 
 pub fn with_server(formula: Formula, server: Server) -> Formula { given(formula, server, true) }
 pub fn without_server(formula: Formula, server: Server) -> Formula { given(formula, server, false) }
 
 // What's left of a formula if no other servers can take part.
 pub fn limited_to(formula: Formula, available: Set<Server>) -> Formula {
+  claim names_only(result, available)
+  claim every servers: Set<Server> {
+    every usable: Set<Server> {
+      if every server: Server {
+        usable.has(server) == (servers.has(server) and available.has(server))
+      } {
+        satisfies(servers, result) == satisfies(usable, formula)
+      }
+    }
+  }
+
   match formula {
     :server(server) => if available.has(server) { formula } else { constant(false) }
-    :at_least(needed, parts) => simplified(needed, parts.map(part => limited_to(part, available)))
+    :at_least(needed, parts) => :at_least(needed, parts.map(part => limited_to(part, available)))
   }
 }
 
