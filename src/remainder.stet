@@ -66,16 +66,6 @@ fn given(formula: Formula, server: Server, takes_part: Bool) -> Formula {
         count_in_step(left, rest, parts, whole)
       }
 
-      prove every rest: Set<Server> {
-        every whole: Set<Server> {
-          if whole.has(server) == takes_part and completes(rest, whole, server, false) {
-            parts.count(part => satisfies(whole, part)) <= left.count(part => satisfies(rest, part))
-          }
-        }
-      } by {
-        count_in_step(parts, whole, left, rest)
-      }
-
       simplified(needed, left)
     }
   }

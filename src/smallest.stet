@@ -58,18 +58,20 @@ fn search(formula: Formula, edit known: Map<Formula, Set<Server>>) -> Set<Server
   prove every rival: Set<Server> {
     if satisfies(rival, formula) and rival.has(server) { is_no_worse(best, rival) }
   } by {
-    prove completes(all_but(rival, server), rival, server, false)
     adding_keeps_order(rest, best, rival, server)
   }
 
   if search(without_server(formula, server), edit known) is some(other) {
+    // It doesn't have this server, or it would be smaller without it.
     prove completes(all_but(other, server), other, server, false)
     prove satisfies(all_but(other, server), formula)
     prove not other.has(server)
-    prove completes(other, other, server, false)
     prove satisfies(other, formula)
+
     spec best_without = other
     if is_better(other, best) { best = other }
+
+    // A rival either has this server or doesn't, so one of the two is no worse than it.
     prove every rival: Set<Server> {
       if satisfies(rival, formula) { is_no_worse(best, rival) }
     } by {
@@ -94,6 +96,7 @@ proof fn order_is_transitive(first: Set<Server>, second: Set<Server>, third: Set
   claim if is_no_worse(first, second) and is_no_worse(second, third) { is_no_worse(first, third) }
 }
 
+// Only the proofs use this.
 fn all_but(servers: Set<Server>, server: Server) -> Set<Server> {
   claim never panics
   claim terminates
