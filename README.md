@@ -2,7 +2,8 @@
 
 Tries out quorums of any shape for a consensus log. You write one formula for elections and one for
 writes. The program checks that they always overlap, runs Multi-Paxos on them in a simulated network,
-and reports commit times and which room failures stop progress.
+and reports commit times and which room failures stop progress. It also shows how few failures break a
+design, and for how long.
 
 `stet build` builds it as tmp/main.
 
@@ -72,6 +73,40 @@ the leader on the first server of the first room that survives, or that fails. T
 network alone, with no disk writes. "Pause if leader dies" is the median of 51 trials with different
 seeds. Those are fixed, so the same file always gives the same report.
 
+## See how few failures break it
+
+    $ tmp/main risk examples/grid.quorums
+    Outcome          Quorums   Minutes a year  Rooms  Servers  Example
+    writes stop      yours              15.17      3        3  e1, w1, a1
+    writes stop      majority            3.88      2        5  e1, e2, e3, w1, w2
+    elections stop   yours            1576.80      1        3  e1, e2, e3
+    elections stop   majority            3.88      2        5  e1, e2, e3, w1, w2
+    a write is lost  yours                  -      1        3  e1, e2, e3
+    a write is lost  majority               -      2        5  e1, e2, e3, w1, w2
+
+Writes or elections stop when the servers that are up don't satisfy their formula, whoever leads. A write
+is lost when the failed servers satisfy the write formula, since they may have held its only copies.
+Rooms is the fewest whole rooms whose failure causes the outcome, and Servers is the fewest servers,
+counted separately. The example is the first such set of servers, in the order of the `room` lines.
+
+Minutes a year is the chance of the outcome at any moment, times 525,600. It's calculated, not sampled.
+**It assumes that each room and each server is down for its own share of the time, all independently,**
+and that a server is up only if its room is too. So it leaves out faults that strike several rooms
+together, partitions, and the time that it takes to replace a leader. Give shares from 0% to 100% in the
+cluster file, below their rooms:
+
+    downtime annex = 2%
+    downtime w3 = 0.5%
+
+Here a room's name means the room as a whole, and leaves its servers' own shares alone. Without a line, a
+server has `--server-downtime PERCENT` (1 by default), and a room has `--room-downtime PERCENT` (0.1).
+Shares change only the minutes. The other commands check these lines, but don't use them.
+
+`--without east,w2` takes rooms or servers out of service, and can be repeated. Those servers are never
+up, but their disks are safe, so they never count among the failed. No formula changes, so a majority of
+nine still needs five. An outcome that already holds shows 525600.00, 0, 0 and `-`. If no write quorum is
+left, that design's lost write shows `-` in all four columns.
+
 ## Try your own faults
 
     $ tmp/main run examples/nested.quorums --down east@2s..5s --loss 1
@@ -114,6 +149,9 @@ with 0, and ends with a line such as `Stalled: 1 command still waiting at 20.000
   exactly when both kinds of quorum do (src/room_failures.stet).
 - Given a heartbeat period, the deadline that's worked out for a run is the one described above
   (src/simulation.stet).
+- The counts in `risk` are exact, whichever servers are out of service. The example causes its outcome, no
+  fewer servers can, and no set of as many that can comes earlier. That many rooms can cause it, and no
+  fewer. A count is missing only if no failures can cause the outcome (src/hazards.stet, src/smallest.stet).
 
 ### Where the proofs stop
 
@@ -143,6 +181,8 @@ show that all three checks work.
 - Which failures the report lists, where it puts the leader, and its times. That a row stalls just
   when the formulas say so, and that a leader without faults waits for just its nearest quorum, are
   tried on random rooms, distances and formulas. So is that a pause is the median of 51 runs.
+- The minutes in `risk`, and that each figure is in the right row and column. These are compared with
+  trying every set of failures, on random rooms, formulas, shares and servers out of service.
 
 ## Sizes
 
@@ -154,3 +194,8 @@ Checking a majority of 301 servers takes under a second, and so does rows agains
 grid. The check is exact, so some shapes take exponential time. If both quorums are a whole row and a
 whole column, it takes 2 seconds and 600 MB on 7 × 7, and over 7 GB on 8 × 8. Logs are never compacted,
 so a simulated hour with one client takes 300 to 450 MB.
+
+`risk` takes under a second on nine servers, on a majority of majorities in 25 rooms of three, and on
+whole rooms against whole columns on a 10 × 10 grid. A majority of 301 servers in three rooms takes
+2 seconds and 250 MB. Other shapes may take exponential time. A grid's time and memory double with each
+column, to 8 seconds and 220 MB on 14 × 14.
