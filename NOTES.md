@@ -1,7 +1,12 @@
 # Notes
 
 ## Open questions
-None.
+1. Is it all right that a command that timed out can still take a place in the log? The ticket for
+   `--timeout` says that it takes none, and that holds if no leader had proposed it yet. But once it's
+   proposed, a write quorum may have accepted it, and no server can rule that out. A new leader can't even
+   tell whether the old one committed it just before it died. Dropping or replacing it would break rules
+   3 and 4, so those win: the servers finish its slot as they would any other. It still counts only as
+   timed out. Should `run` also say how many such commands reached the log?
 
 ## Rules that must always hold
 1. Formulas that allow an election quorum and a write quorum with no common server are refused, with a
@@ -17,6 +22,9 @@ None.
 9. The counts in `risk` are exact: the example causes its outcome, and no fewer servers, or rooms, can.
 10. A server that's out of service is never up, and never counts among the failed.
 11. `check`, `report` and `run` give the same results, as quickly, with or without valid `downtime` lines.
+12. With `--timeout TIME`, no client waits longer than TIME for a command.
+13. Each command that's offered is counted exactly once: as committed, as timed out, or as still waiting.
+14. If no command times out, `run` gives the same answer with or without `--timeout`.
 
 ## Other rules
 - A reply is missing after twice the round trip of the slowest chosen server that hadn't yet replied, and
@@ -32,14 +40,19 @@ None.
   quorum hasn't heard from a leader for 3, or since restarting. The first leader skips that poll, so the
   report's Election leaves it out.
 - A server that comes back keeps its promises, votes, last ballot and decisions, and nothing else.
-- A client always finds the leader, and offers its waiting command again to each new one.
+- A client always finds the leader, and offers its waiting command again to each new one. It never
+  offers one that has timed out.
+- A command that would time out just at the run's deadline is still waiting, since nothing happens then.
+- If no leader was ever elected and a client is still waiting, the `Stalled` line says only the former,
+  even after timeouts.
 - A message is lost if its path is cut as it leaves or arrives, or its receiver is down as it arrives.
 - A commit time is that of a client beside the leader, with no disk writes.
 - Commit times are shown to 0.01 ms, so one under 5 µs shows as 0.00 ms.
 - A repeated message comes up to 1 s after the original. A server's messages to itself take no time, are
   never lost, and aren't counted.
 - Messages per commit counts only proposals and acceptances, and only those sent up to the last commit.
-  So the retries during an outage count if a commit follows them.
+  So the retries during an outage count if a commit follows them, even those for commands that timed out.
+  It's not a commit when one of those reaches the log.
 - The report lists up to three rooms failing together, unless `--max-down` says otherwise. It leaves out
   the loss of every room, unless there's only one.
 - A pause is the commit time of the command that's held up by a failure 20 heartbeat periods into a trial.
