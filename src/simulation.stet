@@ -23,34 +23,40 @@ pub type ClientCount = Int where it >= 1, "must be at least 1"
 pub type ClientStart = at_once | after_election
 
 // Each client offers a command, waits for whoever leads to commit it, pauses, and goes on like that
-// until `length` is up.
+// until `length` is up. It withdraws a command that isn't committed within `timeout`.
 pub data Scenario {
   first_leader: Server,
   length: Span,
   clients: ClientCount = 1,
   client_start: ClientStart = :at_once,
   pause: Span,
+  timeout: Span? = none,
   conditions: Conditions = Conditions {},
   seed: u64 = 1,
 }
 
 pub data Victory { leader: Server, at: Duration }
 pub data Commit { command: Int, offered_at: Duration, at: Duration }
+pub data Timeout { command: Int, offered_at: Duration, at: Duration }
 
 pub data Outcome {
   victories: List<Victory> = [],
-  commits: List<Commit> = [],  // in the order of the log
-  write_messages: Int = 0,     // proposals and acceptances between servers, up to the last commit
-  waiting_clients: Int,        // how many were left waiting at the end
-  deadline: Duration,          // when the run gave up on them, or would have
+  commits: List<Commit> = [],    // in the order of the log
+  timeouts: List<Timeout> = [],  // in the order that they happened
+  write_messages: Int = 0,       // proposals and acceptances between servers, up to the last commit
+  waiting_clients: Int,          // how many were left waiting at the end
+  deadline: Duration,            // when the run gave up on them, or would have
 }
 
-type Action = deliver(Envelope) | wake(Server) | restart(Server) | offer
+type Action = deliver(Envelope) | wake(Server) | restart(Server) | offer | time_out(command: Int)
 
-// Events at the same time happen in the order of their numbers.
+// Events at the same time happen in the order of their numbers, except that timeouts come last. So
+// a commit at the last moment is in time.
 type Event { at: Duration, number: Int, action: Action }
 
-fn is_earlier(a: Event, b: Event) -> Bool { (a.at, a.number) < (b.at, b.number) }
+fn is_earlier(a: Event, b: Event) -> Bool {
+  (a.at, a.action is :time_out(_), a.number) < (b.at, b.action is :time_out(_), b.number)
+}
 
 type Simulation {
   cluster: Cluster,
@@ -62,8 +68,10 @@ type Simulation {
   event_count: Int = 0,
   alarms: Map<Server, Duration> = Map(),  // each node's `wake` event; any other is out of date
   command_count: Int = 0,
-  uncommitted: Map<Int, Duration> = Map(),  // when each of these commands was offered
-  write_messages: Int = 0,                  // all so far, which the outcome takes at each commit
+  waiting: Map<Int, Duration> = Map(),  // when each command that a client awaits was offered
+  withdrawn: Set<Int> = Set(),          // the commands that have timed out, and aren't in any log
+  longest_log: List<Int> = [],
+  write_messages: Int = 0,  // all so far, which the outcome takes at each commit
   outcome: Outcome,
 }
   // The network delivers only what a node has sent, which is all that agreement asks of it.
@@ -203,8 +211,14 @@ fn Simulation.perform(edit self, action: Action) {
     :offer => {
       command = @command_count
       @command_count += 1
-      @uncommitted[command] = now
+      @waiting[command] = now
+      if @scenario.timeout is some(timeout) { @schedule(now + timeout, :time_out(command)) }
       for server in 0..@system.nodes.size { @step(server, :submit(command)) }
+    }
+    :time_out(command) => if @waiting.swap_remove(command) is some(offered_at) {
+      @outcome.timeouts.push(Timeout { command, offered_at, at: now })
+      @withdrawn.add(command)
+      @rest_client()
     }
   }
 }
@@ -246,27 +260,37 @@ fn Simulation.welcome_leader(edit self, leader: Server) {
   }
 
   @outcome.victories.push(Victory { leader, at: @now })
-  for command in @uncommitted.keys().sorted() { @system.act(leader, :submit(command), @now) }
+  for command in @waiting.keys().sorted() { @system.act(leader, :submit(command), @now) }
 }
 
 // A command is committed when the first log takes it. Each other log is checked against that.
 fn Simulation.record_commits(edit self, server: Server, first_index: Size) {
   for index in first_index..@system.nodes[server].log.commands.size {
     command = @system.nodes[server].log.commands[index]
-    if @outcome.commits.get(index) is some(commit) {
-      if commit.command != command { panic("two servers' logs disagree") }
+    if @longest_log.get(index) is some(first) {
+      if first != command { panic("two servers' logs disagree") }
       continue
     }
 
-    offered_at =
-      @uncommitted.swap_remove(command) else panic("a log has a command that nobody awaits")
+    @longest_log.push(command)
+
+    // A proposal can't be taken back, since a write quorum may have accepted it. So a log can still
+    // take a withdrawn command, but that's been counted already, and its client has gone on.
+    if @withdrawn.swap_remove(command) { continue }
+
+    offered_at = @waiting.swap_remove(command) else panic("a log has a command that nobody awaits")
     @outcome.commits.push(Commit { command, offered_at, at: @now })
     @outcome.write_messages = @write_messages
-    next_offer = @now + @scenario.pause
-    if next_offer < @scenario.length {
-      @schedule(next_offer, :offer)
-    } else {
-      @outcome.waiting_clients -= 1
-    }
+    @rest_client()
+  }
+}
+
+// A client that's done with a command pauses, and then offers another unless its time is up.
+fn Simulation.rest_client(edit self) {
+  next_offer = @now + @scenario.pause
+  if next_offer < @scenario.length {
+    @schedule(next_offer, :offer)
+  } else {
+    @outcome.waiting_clients -= 1
   }
 }

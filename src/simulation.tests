@@ -188,7 +188,7 @@ test "a run stops if a server's log differs from the first one, in any place" {
     and simulation.system.nodes[8].log.commands == []
   expect panic_in_rest_of(simulation) is none
 
-  simulation.outcome.commits[each(0..3)].command = 99
+  simulation.longest_log[each(0..3)] = 99
   expect panic_in_rest_of(simulation) == "two servers' logs disagree"
 }
 
@@ -207,6 +207,59 @@ test "a run stops if a node's timer doesn't move on" {
   simulation.events = Heap()
   simulation.step(1, :tick)
   expect panic_in_rest_of(simulation) == "a node's timer hasn't moved on"
+}
+
+// Every quorum is e1 and w1, so the election and each write take 4 ms.
+fn pair_with(scenario: Scenario) -> Simulation {
+  simulation_with(all_of(servers([0, 3])), all_of(servers([0, 3])), scenario)
+}
+
+fn down(server: Server, from: Duration, until: Duration?) -> Outage {
+  Outage { kind: :down, servers: Set.of([server]), from, until }
+}
+
+test "a commit at the last moment is in time, and one just after it isn't" {
+  (timeout, commits) = each((8ms, 1), (7999us, 0))
+  var simulation = pair_with(Scenario { ..calm(), length: 1ms, timeout })
+  simulation.run_to_end()
+  expect simulation.outcome.commits.size == commits
+  expect simulation.outcome.timeouts.size == 1 - commits
+  expect simulation.outcome.waiting_clients == 0 and simulation.now == timeout
+}
+
+test "a new leader isn't offered a command that has timed out, and doesn't restart the clock" {
+  // The election ends at 532 ms, and the write of the third command ends at 536 ms.
+  var simulation = pair_with(Scenario { ..calm([down(3, 0s, 500ms)]), timeout: 171ms })
+  _ = simulation.run_until(550ms)
+  expect simulation.outcome.victories == [Victory { leader: 0, at: 532ms }]
+  expect simulation.outcome.timeouts.map(timeout => timeout.at) == [171ms, 352ms, 533ms]
+  expect simulation.outcome.commits == [Commit { command: 3, offered_at: 543ms, at: 547ms }]
+
+  // Only the third was proposed before it was withdrawn.
+  expect simulation.system.nodes[0].log.commands == [2, 3]
+}
+
+test "a command that reaches the log after it timed out isn't counted again" {
+  // w1 accepts command 1 at 20 ms, and then e1 stops or is cut off before it hears of that.
+  outage = Outage { kind: each(:down, :cut), servers: Set.of([0]), from: 21ms, until: 200ms }
+  var simulation = pair_with(Scenario { ..calm([outage]), length: 20ms, timeout: 100ms })
+  simulation.run_to_end()
+  outcome = copy simulation.outcome
+  expect outcome.commits.size == 1 and outcome.write_messages == 2 and outcome.waiting_clients == 0
+  expect outcome.timeouts == [Timeout { command: 1, offered_at: 18ms, at: 118ms }]
+
+  _ = simulation.run_until(2s)
+  expect simulation.system.nodes.all(node => node.log.commands == [0, 1])
+  expect simulation.outcome == Outcome { ..outcome, victories: simulation.outcome.victories }
+}
+
+test "a command that would time out just at the deadline is still waiting" {
+  (timeout, waiting_clients) = each((12s - 1us, 0), (12s, 1))
+  var simulation = pair_with(Scenario { ..calm([down(3, 0s, none)]), timeout })
+  simulation.run_to_end()
+  expect simulation.outcome.waiting_clients == waiting_clients
+  expect simulation.outcome.timeouts.size == 1 - waiting_clients
+  expect simulation.outcome.deadline == 12s
 }
 
 // Many outages, all within the first three seconds.
