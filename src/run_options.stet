@@ -10,7 +10,8 @@ pub data RunOptions {
   leader: Text?,  // the server that campaigns first, if not the first in the file
   length: Span = 10s,  // how long the clients keep offering commands
   clients: ClientCount = 1,  // how many clients offer commands at once
-  pause: Span = 10ms,  // how long a client rests after each commit
+  pause: Span = 10ms,  // how long a client rests after each commit or timeout
+  timeout: Span?,  // how long a client waits for a command before it withdraws it
   loss: Percent = 0.0,  // the share of messages that are lost
   repeats: Percent = 0.0,  // the share of messages that arrive twice
   jitter: Percent = default_jitter,  // how much longer than usual a trip may take
@@ -23,6 +24,7 @@ pub RunOptions is cli.Cli {
   leader as "--leader SERVER",
   length as "--for TIME",
   pause as "--pause TIME",
+  timeout as "--timeout TIME",
   loss as "--loss PERCENT",
   repeats as "--repeats PERCENT",
   jitter as "--jitter PERCENT",
@@ -48,6 +50,7 @@ pub fn RunOptions.scenario(self, cluster: Cluster) -> Scenario {
     length: @length,
     clients: @clients,
     pause: @pause,
+    timeout: @timeout,
     conditions,
     seed: @seed,
   }

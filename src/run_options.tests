@@ -6,6 +6,7 @@ test "every option reaches the scenario" {
     length: 3s,
     clients: 4,
     pause: 5ms,
+    timeout: 70ms,
     loss: 6.0,
     repeats: 7.0,
     jitter: 8.0,
@@ -24,6 +25,7 @@ test "every option reaches the scenario" {
     length: 3s,
     clients: 4,
     pause: 5ms,
+    timeout: 70ms,
     conditions: Conditions { loss: 6.0, repeats: 7.0, jitter: 8.0, outages },
     seed: 9,
   }

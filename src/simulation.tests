@@ -339,6 +339,99 @@ test "in any storm, commit times cover all of each client's time but its pauses"
     == List.filled(scenario.clients, 0s) + ends_of_pauses.filter(end => end < scenario.length)
 }
 
+// Several impatient clients in a storm, some of whose outages never end.
+fn impatient(edit rng: random.Rng) -> Scenario {
+  var conditions = storm(edit rng)
+  for edit outage in conditions.outages {
+    if rng.chance(0.1) { outage.until = none }
+  }
+
+  // Half have whole milliseconds and no jitter, so that commits and timeouts often coincide.
+  if rng.chance(0.5) { conditions.jitter = 0.0 }
+  timeouts = [4ms, 20ms, 24ms, 1ms * rng.between(1, 500), 1ms * rng.between(1, 20_000)]
+  Scenario {
+    ..calm(),
+    clients: 1 + rng.below(3),
+    pause: 50ms,
+    timeout: timeouts[rng.below(timeouts.size)],
+    conditions,
+    seed: u64(rng.below(1000)),
+  }
+}
+
+test "in any storm, each command is counted once, and no client waits past its timeout" (
+  seed: u32,
+) {
+  set_time_limit(120s)
+  var rng = random.new(seed)
+  election = random_formula(edit rng, 9, 3)
+  scenario = impatient(edit rng)
+  timeout = scenario.timeout else panic("these clients have one")
+  var simulation = simulation_with(election, dual(election), scenario)
+  simulation.run_to_end()
+  outcome = simulation.outcome
+
+  expect outcome.commits.all(commit => commit.at - commit.offered_at <= timeout)
+  expect outcome.timeouts.all(late => late.at - late.offered_at == timeout)
+  expect outcome.timeouts.map(late => late.at).is_sorted()
+  expect simulation.waiting.all((_, offered_at) => outcome.deadline - offered_at <= timeout)
+  expect outcome.waiting_clients == simulation.waiting.size
+
+  ended = outcome.commits.map(commit => (commit.command, commit.offered_at, commit.at))
+    + outcome.timeouts.map(late => (late.command, late.offered_at, late.at))
+  expect (ended.map(end => end.0) + simulation.waiting.keys()).sorted()
+    == List.filled_by(simulation.command_count, n => Int(n))
+
+  // A client offers its next command one pause after the last one ended, in either way.
+  ends_of_pauses = ended.map(end => end.2 + scenario.pause).sorted()
+  expect (ended.map(end => end.1) + simulation.waiting.values()).sorted()
+    == List.filled(scenario.clients, 0s) + ends_of_pauses.filter(end => end < scenario.length)
+}
+
+test "in any storm, a command that times out before it's proposed stays out of the log" (
+  seed: u32,
+) {
+  set_time_limit(120s)
+  var rng = random.new(seed)
+  election = random_formula(edit rng, 9, 3)
+  var simulation = simulation_with(election, dual(election), impatient(edit rng))
+
+  // A command is proposed when it's offered to a leader that's up, or when one is elected.
+  var proposed = Set<Int>()
+  while simulation.events.peek() is some(next) and next.at < 4s {
+    victories = simulation.outcome.victories.size
+    action = simulation.run_next()
+    has_leader = simulation.system.nodes.any(node => {
+      node.is_leading() and not simulation.scenario.conditions.is_down(node.id, simulation.now)
+    })
+
+    if action is :offer and has_leader { proposed.add(simulation.command_count - 1) }
+    if simulation.outcome.victories.size > victories { proposed.extend(simulation.waiting.keys()) }
+  }
+
+  // Apart from commands that timed out, the log has just the commits.
+  log = simulation.system.nodes.max_by(node => node.log.commands.size)?.log.commands else []
+  timed_out = Set.of(simulation.outcome.timeouts.map(late => late.command))
+  expect log.all(command => proposed.has(command))
+  expect log.filter(command => not timed_out.has(command))
+    == simulation.outcome.commits.map(commit => commit.command)
+}
+
+test "in any storm, a timeout that's just long enough changes nothing" (seed: u32) {
+  set_time_limit(120s)
+  var rng = random.new(seed)
+  election = random_formula(edit rng, 9, 3)
+  patient = Scenario { ..impatient(edit rng), timeout: none }
+  var simulation = simulation_with(election, dual(election), patient)
+  simulation.run_to_end()
+  outcome = simulation.outcome
+
+  stalls = simulation.waiting.map((_, offered_at) => outcome.deadline - offered_at)
+  longest = (waits(outcome) + stalls).max() else panic("a command was offered")
+  expect run_with(election, dual(election), Scenario { ..patient, timeout: max(longest, 1us) })
+    == outcome
+}
+
 fn is_write_between_servers(action: Action) -> Bool {
   :deliver(mail) = action else return false
   mail.from != mail.to and mail.message is :propose(_) | :accepted(_)

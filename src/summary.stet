@@ -41,10 +41,18 @@ pub fn describe_run(cluster: Cluster, outcome: Outcome) -> Text {
     lines.push("Messages per commit: {messages_per_commit(outcome)}.")
   }
 
+  if outcome.timeouts.last() is some(last) {
+    lines.push(
+      "Timed out: {outcome.timeouts.size.with_noun("command", "commands")}, the last at {in_seconds(last.at)}."
+    )
+  }
+
+  if outcome.waiting_clients == 0 { return lines.join("\n") }
+
   deadline = in_seconds(outcome.deadline)
   if outcome.victories.is_empty() {
     lines.push("Stalled: no leader was elected by {deadline}.")
-  } else if outcome.waiting_clients > 0 {
+  } else {
     lines.push(
       "Stalled: {outcome.waiting_clients.with_noun("command", "commands")} still waiting at {deadline}."
     )
