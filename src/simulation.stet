@@ -77,6 +77,14 @@ type Simulation {
   // The network delivers only what a node has sent, which is all that agreement asks of it.
   claim every event in @events.items() { is_possible(event.action, @system) }
 
+  // Each command that's been offered is counted exactly once, and no other is counted.
+  claim @command_count >= 0 and every command: Int {
+    @outcome.commits.count(commit => commit.command == command)
+        + @outcome.timeouts.count(timeout => timeout.command == command)
+        + (if @waiting.has(command) { 1 } else { 0 })
+      == if 0 <= command < @command_count { 1 } else { 0 }
+  }
+
 spec fn is_possible(action: Action, system: System) -> Bool {
   if action is :deliver(envelope) { system.sent.has(envelope) }
 }
