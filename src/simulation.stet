@@ -85,6 +85,32 @@ type Simulation {
       == if 0 <= command < @command_count { 1 } else { 0 }
   }
 
+  // No client waits longer than its timeout, or gives up sooner.
+  claim keeps_to_timeout(@outcome, @scenario.timeout)
+  claim if @scenario.timeout is some(timeout) {
+    every command, offered_at in @waiting {
+      @now <= offered_at + timeout and any event in @events.items() {
+        event.action == :time_out(command) and event.at == offered_at + timeout
+      }
+    }
+  }
+
+  // That's because events come in order, and each timeout is set for just the right time.
+  claim is_heap(@events.items(), is_earlier)
+  claim every event in @events.items() {
+    if event.action is :time_out(command) {
+      command < @command_count
+        and @scenario.timeout is some(timeout)
+        and if @waiting.get(command) is some(offered_at) { event.at == offered_at + timeout }
+    }
+  }
+
+spec fn keeps_to_timeout(outcome: Outcome, timeout: Span?) -> Bool {
+  limit = timeout else return outcome.timeouts.is_empty()
+  (every commit in outcome.commits { commit.at <= commit.offered_at + limit })
+    and every late in outcome.timeouts { late.at == late.offered_at + limit }
+}
+
 spec fn is_possible(action: Action, system: System) -> Bool {
   if action is :deliver(envelope) { system.sent.has(envelope) }
 }
@@ -122,6 +148,8 @@ fn Scenario.deadline(self, beat: Duration) -> Duration {
 }
 
 pub fn run(cluster: Cluster, quorums: Quorums, scenario: Scenario) -> Outcome {
+  claim keeps_to_timeout(result, scenario.timeout)
+
   var simulation = Simulation(cluster, quorums, scenario)
   simulation.run_to_end()
   simulation.outcome
@@ -184,25 +212,28 @@ fn Simulation.run_to_end(edit self) { @run_before(@outcome.deadline) }
 fn Simulation.run_before(edit self, end: Duration) {
   require end <= @outcome.deadline
 
+  // A command is left waiting only if it isn't due to time out before the end.
+  claim if @outcome.waiting_clients > 0 and @scenario.timeout is some(timeout) {
+    every _, offered_at in @waiting { end <= offered_at + timeout }
+  }
+
   while @outcome.waiting_clients > 0 and @events.peek() is some(next) and next.at < end {
-    event = @events.pop(is_earlier) else panic("there's a next event")
-    @now = event.at
-    @perform(event.action)
+    @perform_next()
   }
 }
 
 fn Simulation.schedule(edit self, at: Duration, take action: Action) {
-  proved require is_possible(action, @system)
+  proved require is_possible(action, @system) and action is not :time_out(_)
 
   @events.push(Event { at, number: @event_count, action }, is_earlier)
   @event_count += 1
 }
 
-fn Simulation.perform(edit self, action: Action) {
-  proved require is_possible(action, @system)
-
-  now = @now
-  match action {
+fn Simulation.perform_next(edit self) {
+  event = @events.pop(is_earlier) else panic("there's a next event")
+  now = event.at
+  @now = now
+  match event.action {
     :deliver(envelope) => if not @scenario.conditions.is_cut(envelope.from, envelope.to, now) {
       @step(envelope.to, :receive(envelope))
     }
@@ -217,10 +248,7 @@ fn Simulation.perform(edit self, action: Action) {
     }
     :restart(server) => @step(server, :restart)
     :offer => {
-      command = @command_count
-      @command_count += 1
-      @waiting[command] = now
-      if @scenario.timeout is some(timeout) { @schedule(now + timeout, :time_out(command)) }
+      command = @start_command()
       for server in 0..@system.nodes.size { @step(server, :submit(command)) }
     }
     :time_out(command) => if @waiting.swap_remove(command) is some(offered_at) {
@@ -229,6 +257,22 @@ fn Simulation.perform(edit self, action: Action) {
       @rest_client()
     }
   }
+}
+
+// Numbers a new command, and starts its client's clock.
+fn Simulation.start_command(edit self) -> Int {
+  command = @command_count
+  @command_count += 1
+  @waiting[command] = @now
+
+  // `schedule` can't be called yet, since the claims don't hold until this event is there.
+  if @scenario.timeout is some(timeout) {
+    event = Event { at: @now + timeout, number: @event_count, action: :time_out(command) }
+    @events.push(event, is_earlier)
+    @event_count += 1
+  }
+
+  command
 }
 
 // Lets a node act, unless it's down, and deals with all that comes of that.

@@ -125,10 +125,9 @@ test "a heartbeat period is 50 ms, or twice the longest round trip" {
 }
 
 fn Simulation.run_next(edit self) -> Action {
-  event = @events.pop(is_earlier) else panic("a live node always has an alarm")
-  @now = event.at
-  @perform(event.action)
-  event.action
+  action = @events.peek()?.action else panic("a live node always has an alarm")
+  @perform_next()
+  action
 }
 
 // Runs the events that are due before `end`, and returns the messages that were handed over.
