@@ -1,5 +1,5 @@
 #!/bin/sh
-# Runs the built program on a cluster of 105 servers, on a busy run with faults, and on nine rooms.
+# Runs the built program on a cluster of 105 servers, on busy runs with faults, and on nine rooms.
 set -e
 
 rooms="r1 r2 r3 r4 r5"
@@ -28,6 +28,15 @@ test "$(grep -c 'stalls' out)" = 0
 "$PROGRAM" run nested --for 5s --clients 20 --loss 2 --repeats 5 --down r1@1s..3s --cut r2@2s..4s > out
 grep -q '^Committed .* the last at [45]\.' out
 test "$(grep -c 'Stalled' out)" = 0
+
+# The leader outlives its write quorums for a minute. Each client then loses a command every 110 ms,
+# and the leader has all of those to finish before it can commit again.
+{ echo "room near = n1, n2"; echo "room far = f1"; } > three
+printf 'round_trip near near = 400us\nround_trip near far = 4ms\n' >> three
+printf 'election = any(near, far)\nwrite = all(near, far)\n' >> three
+"$PROGRAM" run three --for 70s --clients 20 --jitter 0 --down far@2s..62s --timeout 100ms > out
+grep -qxF 'Committed 14,160 commands, the last at 69.992 s.' out
+test "$(tail -n 1 out)" = 'Timed out: 10,920 commands, the last at 62.052 s.'
 
 for a in $(seq 9); do
   echo "room r$a = s$a"
