@@ -43,8 +43,8 @@
 - A client always finds the leader, and offers its waiting command again to each new one. It never
   offers one that has timed out.
 - A command that would time out just at the run's deadline is still waiting, since nothing happens then.
-- If no leader was ever elected and a client is still waiting, the `Stalled` line says only the former,
-  even after timeouts.
+- If no leader was ever elected and a client is still waiting, the `Stalled` line says that no leader was
+  elected and gives no count, even after timeouts.
 - A message is lost if its path is cut as it leaves or arrives, or its receiver is down as it arrives.
 - A commit time is that of a client beside the leader, with no disk writes.
 - Commit times are shown to 0.01 ms, so one under 5 µs shows as 0.00 ms.

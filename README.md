@@ -126,6 +126,29 @@ the latest of `--for` and the ends of the `--down` and `--cut` outages. **It doe
 that ends more than an hour after `--for` is up,** or that has no end. A run that gives up still exits
 with 0, and ends with a line such as `Stalled: 1 command still waiting at 20.000 s.`
 
+### Let the clients give up
+
+A client waits as long as it takes, so an outage shows as one slow command. To see how many requests it
+costs, give a `--timeout`:
+
+    $ tmp/main run examples/nested.quorums --down east@2s..5s --loss 1 --timeout 100ms
+    e1 was elected at 0.004 s.
+    w1 was elected at 2.301 s.
+    Committed 543 commands, the last at 9.998 s.
+    Commit time: median 4.27 ms, p99 26.26 ms, longest 73.40 ms.
+    Messages per commit: 6.3.
+    Timed out: 3 commands, the last at 2.321 s.
+
+A command times out if it isn't committed within that time of its first offer, whoever leads. A commit at
+that very moment is in time. The client withdraws the command, rests for `--pause` and goes on. The command
+is left out of the `Committed` line and the commit times, and isn't offered to a later leader. A run whose
+clients have all finished hasn't stalled, even if it never had a leader.
+
+**A command that a leader had already proposed may still reach the log after it has timed out.** A write
+quorum may have accepted it, so the servers can't safely drop it. It still counts only as timed out. A
+leader keeps retrying such commands, which adds to the messages per commit if a commit follows, and later
+commands wait behind them. A command that timed out before it was proposed takes no place in the log.
+
 ## What's proved
 
 - Formulas are refused exactly when they allow an election quorum and a write quorum with no common
@@ -149,6 +172,9 @@ with 0, and ends with a line such as `Stalled: 1 command still waiting at 20.000
   exactly when both kinds of quorum do (src/room_failures.stet).
 - Given a heartbeat period, the deadline that's worked out for a run is the one described above
   (src/simulation.stet).
+- Each command that's offered is recorded exactly once: as committed, as timed out or as still waiting.
+  With a timeout, no client waits longer than that, and a command times out at just that time after its
+  offer. Without one, none times out (src/simulation.stet).
 - The counts in `risk` are exact, whichever servers are out of service. The example causes its outcome, no
   fewer servers can, and no set of as many that can comes earlier. That many rooms can cause it, and no
   fewer. A count is missing only if no failures can cause the outcome (src/hazards.stet, src/smallest.stet).
@@ -163,8 +189,8 @@ with 0, and ends with a line such as `Stalled: 1 command still waiting at 20.000
 
 ## What's checked as it runs
 
-Every simulated run panics if a server's log differs from the commits that it has recorded, or has
-a command that no client was waiting for, or if a node's timer is still due after it has fired. Tests
+Every simulated run panics if a server's log differs from the longest so far, or adds a command that
+no client was waiting for or had withdrawn, or if a node's timer is still due after it has fired. Tests
 show that all three checks work.
 
 ## What's only tested
@@ -177,7 +203,11 @@ show that all three checks work.
 - That commands do commit once faults end, and reach every log. This is tried on random formulas
   under random faults.
 - That a run keeps to its deadline, and so outlasts each outage that ends within the hour.
-- That a run's commit times cover all of each client's wait. This is tried under random faults.
+- That a run's commit times, with its timeouts, cover all of each client's wait. This is tried under random
+  faults.
+- That a commit at the last moment is in time, that a timeout that's never reached changes nothing, that
+  a command that timed out before it was proposed stays out of the log, and that the `Stalled` line counts
+  just the commands that are still waiting. These are tried under random faults too.
 - Which failures the report lists, where it puts the leader, and its times. That a row stalls just
   when the formulas say so, and that a leader without faults waits for just its nearest quorum, are
   tried on random rooms, distances and formulas. So is that a pause is the median of 51 runs.
@@ -193,7 +223,12 @@ rooms takes 10 to 15 seconds.
 Checking a majority of 301 servers takes under a second, and so does rows against columns on a 30 × 30
 grid. The check is exact, so some shapes take exponential time. If both quorums are a whole row and a
 whole column, it takes 2 seconds and 600 MB on 7 × 7, and over 7 GB on 8 × 8. Logs are never compacted,
-so a simulated hour with one client takes 300 to 450 MB.
+so a simulated hour with one client takes 300 to 450 MB, or about 500 MB with `--timeout 1h`.
+
+While a leader is up but can't write, it retries every command that has timed out, so a run's time grows
+with the square of that outage's length. On the grid with `--timeout 100ms`, a minute of it takes 0.1
+seconds with one client and 3 to 10 with twenty, and ten minutes take 10 seconds with one. An hour with
+`--timeout 1s` takes 45 seconds. An hour with no leader takes under a second.
 
 `risk` takes under a second on nine servers, on a majority of majorities in 25 rooms of three, and on
 whole rooms against whole columns on a 10 × 10 grid. A majority of 301 servers in three rooms takes
