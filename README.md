@@ -163,27 +163,31 @@ commands wait behind them. A command that timed out before it was proposed takes
   messages that a node has sent (src/agreement.stet, src/node.stet, src/simulation.stet).
 - A server's log only grows, and never has a command twice. A restart never takes back a ballot, a
   promise, a vote or a decision (src/command_log.stet, src/node.stet).
-- A request's first three tries each choose a quorum with no server to spare, from the servers that
-  have replied or aren't marked silent. No other such quorum would answer sooner, counting the
-  replies so far as free. Those that were late are marked silent, and still awaited. If there's no
-  such quorum, and from the fourth try on, all who haven't replied are chosen. A request that's sent goes
-  to just the awaited servers (src/contacts.stet, src/quickest.stet, src/node.stet).
+- A request's first three tries each choose the quorum that would answer soonest, with no server to spare.
+  The choice uses the replies so far, and avoids other servers that have gone silent. A try is for the
+  chosen servers that haven't replied, and for any that are late. If no such quorum is left, and from the
+  fourth try on, it's for all who haven't replied. That each try is really sent is only tested
+  (src/contacts.stet, src/quickest.stet, src/node.stet).
 - A room failure is classed as "stops" exactly when no write quorum survives it, and as "goes on"
   exactly when both kinds of quorum do (src/room_failures.stet).
-- Given a heartbeat period, the deadline that's worked out for a run is the one described above
+- A run's deadline is 200 heartbeat periods after `--for` is up, or after the last outage that ends in the
+  hour after that. The period's length, and that the run keeps to the deadline, are only tested
   (src/simulation.stet).
-- Each command that's offered is recorded exactly once: as committed, as timed out or as still waiting.
-  With a timeout, no client waits longer than that, and a command times out at just that time after its
-  offer. Without one, none times out (src/simulation.stet).
-- The counts in `risk` are exact, whichever servers are out of service. The example causes its outcome, no
-  fewer servers can, and no set of as many that can comes earlier. That many rooms can cause it, and no
-  fewer. A count is missing only if no failures can cause the outcome (src/hazards.stet, src/smallest.stet).
+- A run records each command that's offered exactly once: as committed, as timed out or as still waiting
+  (src/simulation.stet).
+- No client waits longer than its timeout, or gives up sooner. Without a timeout, none gives up. That the
+  wait is measured from the first offer, whoever leads, is only tested (src/simulation.stet).
+- The counts in `risk` are exact, whichever servers are out of service. Rooms and Servers are each the
+  fewest whose failure causes the outcome, and the example is the earliest set of that many servers that
+  does. A count is missing only if no failures can cause the outcome (src/hazards.stet, src/smallest.stet).
 
 ### Where the proofs stop
 
 - They start from the formulas as they were read, and end before anything is printed.
 - They say what a node may never do, and not that it gets anything done. They don't rule out a panic
   or a run that never ends.
+- They don't tie a run's counts to the servers' logs. That a waiting command counts as committed just when
+  a log first takes it is only tested. One that counts as timed out may be in the log too.
 - There's no real disk. A restart keeps what a disk would hold, and so assumes that each promise and
   vote was safely stored before it was sent.
 
