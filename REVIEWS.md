@@ -56,3 +56,52 @@ README.md or NOTES.md names each of these, but they could hurt a user.
   and 1,001 deep.
 - `check` on 30 × 30 grids and `risk` on 10 × 10 grids, each with the formulas swapped too. Both on 25
   rooms of three, and on a majority of 303. All took about the times in README.md, or less.
+
+## 2027-01-07, second review, at 9a8358e
+
+### Bugs
+
+No new one was found. The code hasn't changed, so both bugs above are still open. The second doesn't need a
+long run: at the default ten seconds, `run examples/grid.quorums --cut e1@2s --clients 100` took 61 s,
+against 0.45 s with `--down`.
+
+### For the owner to decide
+
+None of these breaks a rule in README.md or NOTES.md, but each could mislead or hurt a user.
+
+- **Healing a cut can stop a working cluster for good,** where the report says "while the leader lives".
+  `run examples/grid.quorums --leader a3 --cut a3@0s..5s --down west@3s` commits under a2 until 5.004 s,
+  and then stalls, though a2 and two whole rooms are up and connected. With `--cut a3@0s`, which never
+  heals, it commits to the end. Of seeds 1 to 50, that holds for all 32 that elect a leader outside west.
+  NOTES.md lets the first leader skip the poll. It was seen only with a `--leader` that's cut off from 0s.
+- **An outage that starts after the run has finished is ignored, with no warning.**
+  `run examples/grid.quorums --down east@1m..2m` prints just what a run with no faults does, since `--for`
+  is 10s by default. It reads as if the grid had weathered the loss of a room.
+- **A third dot makes an outage a hundred times shorter, with no warning.** `--down east@0s...15s` is taken
+  to end at .15s. On the grid it shows a longest commit of 307.95 ms, where `0s..15s` shows 15043.83 ms.
+- **A distant server that no formula names changes every pause.** Add `room backup = b1`, 150 ms from each
+  room, to examples/nested.quorums. The pause for "east, yours" goes from 355.60 to 1590.17 ms, as the
+  heartbeat follows the longest round trip. The report doesn't show the heartbeat period.
+- **Many clients use up memory quickly.** `run examples/grid.quorums --clients 1000 --for 30s` took 3.4 GB.
+  README.md gives the memory only for one client.
+
+### Tried, and found nothing wrong
+
+- `report` on 1,000 random files of up to 25 servers in five rooms, with round trips from 20 µs to 0.6 s, or
+  all tied. Names included keywords, numbers and times, such as `all`, `write`, `2` and `4ms`. Every election
+  and commit time was within the jitter of the quickest quorum's, by a separate model. Every pause was 3 to
+  20 heartbeat periods, and "stalls" was right in each row.
+- 8,000 runs on those files, with up to five overlapping outages and cuts, some of them for good, and a
+  random `--leader`. Each finished if both quorums were left on one side of the cuts, and stalled if no
+  write quorum was. Of 376 that left only a live leader with a write quorum, one stalled, and its `--leader`
+  was cut off from 0s, as above.
+- The build from before `--timeout` (5f5a444), given the same files with `downtime` lines added, printed
+  the same as today's for 3,000 of those runs and 200 of the reports.
+- Runs of an hour with 50% loss or repeats, with a leader that keeps changing, or with a room away for 59
+  minutes. A leader that's elected after an hour away commits too, though messages per commit doubles.
+- 1,000 to 5,000 clients through outages. The slowest was 37 s, for 1,000 that wait an hour to write.
+- `report` on one server, 15 rooms, 105 servers, a formula nested 1,000 deep, and all 126 majorities of nine
+  written out. `risk` on majorities of up to 15 racks that each span the three rooms, which took up to 9 s.
+  `check` on an 8 × 8 row and column, and `risk` on 900 servers, were stopped at 5 GB. Both are past the sizes
+  that README.md calls workable.
+- A folder or an empty file as the cluster file, and a full disk for the output.
