@@ -207,6 +207,19 @@ test "a stall adds nothing to the messages per commit" with scenarios {
   })
 }
 
+test "a leader that's cut off adds only the retries of the command that it had" with scenarios {
+  victories = """
+    e1 was elected at 0.004 s.
+    a3 was elected at 2.321 s.
+    """
+  with_examples(() => {
+    output = run_command("run nested --cut east@2s").stdout
+    expect output.starts_with(victories)
+    figure = output.cut_text("Messages per commit: ").1 else panic("it has commits")
+    expect figure.trim_suffix(".\n").to_float() is some(messages) and messages < 8.0
+  })
+}
+
 test "run counts the commands that time out while a leader is replaced" with scenarios {
   stdout = """
     e1 was elected at 0.004 s.
