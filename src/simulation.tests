@@ -4,6 +4,7 @@ import tasks
 import ./formula { Formula, all_of, any_of, dual, majority_of }
 import ./network { Outage, OutageKind }
 import ./overlap
+import ./paxos { no_ballot }
 import ./shapes {
   any_column, any_row, cluster_with, first_servers, majority_of_majorities, random_formula, row,
   servers, set_of_bits,
@@ -261,6 +262,23 @@ test "a command that would time out just at the deadline is still waiting" {
   expect simulation.outcome.deadline == 12s
 }
 
+// The servers that have this command among the proposals of their present ballot.
+fn Simulation.proposers_of(self, command: Int) -> List<Server> {
+  @system.nodes.filter_map(node => {
+    has_it = node.proposer.latest.any((_, proposal) => proposal.entry == :command(command))
+    if has_it { node.id } else { none }
+  })
+}
+
+test "a server that wins after a higher ballot has won gets no commands" {
+  // The east is cut off, and e1's first campaign can't win there until e2 is back.
+  cut = Outage { kind: :cut, servers: Set.of([0, 1, 2]), from: 0s, until: none }
+  var simulation = simulation_with(any_row(), any_column(), calm([cut, down(1, 0s, 1s)]))
+  _ = simulation.run_until(2s)
+  [first, late] = simulation.outcome.victories else panic("each side of the cut elects one")
+  expect late.leader == 0 and simulation.proposers_of(0) == [first.leader]
+}
+
 // Many outages, all within the first three seconds.
 fn storm(edit rng: random.Rng) -> Conditions {
   var outages = List<Outage>()
@@ -414,6 +432,31 @@ test "in any storm, a command that times out before it's proposed stays out of t
   expect log.all(command => proposed.has(command))
   expect log.filter(command => not timed_out.has(command))
     == simulation.outcome.commits.map(commit => commit.command)
+}
+
+test "in any storm, a new command goes to the leader, and to none that's been replaced" (
+  seed: u32,
+) {
+  set_time_limit(120s)
+  var rng = random.new(seed)
+  election = random_formula(edit rng, 9, 3)
+  var simulation = simulation_with(election, dual(election), impatient(edit rng))
+
+  // A leader has been replaced once a higher ballot has won, even if that one's owner is now gone.
+  var highest_won = no_ballot
+  while simulation.events.peek() is some(next) and next.at < 4s {
+    action = simulation.run_next()
+    for node in simulation.system.nodes {
+      if node.is_leading() { highest_won = max(highest_won, node.proposer.ballot) }
+    }
+
+    if action is not :offer { continue }
+    leader = highest_won.owner
+    is_there = simulation.system.nodes[leader].is_leading()
+      and not simulation.scenario.conditions.is_down(leader, simulation.now)
+    expected: List<Server> = if is_there { [leader] } else { [] }
+    expect simulation.proposers_of(simulation.command_count - 1) == expected
+  }
 }
 
 test "in any storm, a timeout that's just long enough changes nothing" (seed: u32) {
