@@ -25,6 +25,7 @@
 12. With `--timeout TIME`, no client waits longer than TIME for a command.
 13. Each command that's offered is counted exactly once: as committed, as timed out, or as still waiting.
 14. If no command times out, `run` gives the same answer with or without `--timeout`.
+15. A replaced leader gets no new commands.
 
 ## Other rules
 - A reply is missing after twice the round trip of the slowest chosen server that hadn't yet replied, and
@@ -42,6 +43,8 @@
 - A server that comes back keeps its promises, votes, last ballot and decisions, and nothing else.
 - A client always finds the leader, and offers its waiting command again to each new one. It never
   offers one that has timed out.
+- A leader is replaced once a higher ballot has won, even if that came first or its owner has since stopped.
+  It retries the commands that it had until it hears of that ballot.
 - A command that would time out just at the run's deadline is still waiting, since nothing happens then.
 - If no leader was ever elected and a client is still waiting, the `Stalled` line says that no leader was
   elected and gives no count, even after timeouts.

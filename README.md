@@ -206,6 +206,7 @@ show that all three checks work.
 - That the simulated network really loses, repeats, delays and cuts off messages as it's asked to.
 - That commands do commit once faults end, and reach every log. This is tried on random formulas
   under random faults.
+- That a new command goes to the leader, and to none that's been replaced. This is tried under random faults.
 - That a run keeps to its deadline, and so outlasts each outage that ends within the hour.
 - That a run's commit times, with its timeouts, cover all of each client's wait. This is tried under random
   faults.

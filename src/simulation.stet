@@ -7,6 +7,7 @@ import ./formula { Server }
 import ./network { Conditions, Outage }
 import ./node { Envelope }
 import ./overlap { Quorums }
+import ./paxos { Ballot }
 
 const min_heartbeat_period = 50ms
 
@@ -67,6 +68,7 @@ type Simulation {
   events: Heap<Event> = Heap(),
   event_count: Int = 0,
   alarms: Map<Server, Duration> = Map(),  // each node's `wake` event; any other is out of date
+  highest_won: Ballot? = none,            // its owner is the leader, and has replaced any other
   command_count: Int = 0,
   waiting: Map<Int, Duration> = Map(),  // when each command that a client awaits was offered
   withdrawn: Set<Int> = Set(),          // the commands that have timed out, and aren't in any log
@@ -249,7 +251,7 @@ fn Simulation.perform_next(edit self) {
     :restart(server) => @step(server, :restart)
     :offer => {
       command = @start_command()
-      for server in 0..@system.nodes.size { @step(server, :submit(command)) }
+      if @highest_won is some(ballot) { @step(ballot.owner, :submit(command)) }
     }
     :time_out(command) => if @waiting.swap_remove(command) is some(offered_at) {
       @outcome.timeouts.push(Timeout { command, offered_at, at: now })
@@ -312,6 +314,11 @@ fn Simulation.welcome_leader(edit self, leader: Server) {
   }
 
   @outcome.victories.push(Victory { leader, at: @now })
+
+  // Election quorums needn't overlap, so a server can win when it's already been replaced.
+  ballot = @system.nodes[leader].proposer.ballot
+  if @highest_won is some(highest) and ballot < highest { return }
+  @highest_won = ballot
   for command in @waiting.keys().sorted() { @system.act(leader, :submit(command), @now) }
 }
 

@@ -29,6 +29,24 @@ test "$(grep -c 'stalls' out)" = 0
 grep -q '^Committed .* the last at [45]\.' out
 test "$(grep -c 'Stalled' out)" = 0
 
+# The leader is cut off for good, and never learns that it's been replaced.
+cat > grid <<END
+room east = e1, e2, e3
+room west = w1, w2, w3
+room annex = a1, a2, a3
+round_trip east east = 400us
+round_trip west west = 400us
+round_trip annex annex = 400us
+round_trip east west = 4ms
+round_trip east annex = 20ms
+round_trip west annex = 24ms
+election = all(any(east), any(west), any(annex))
+write = any(all(east), all(west), all(annex))
+END
+"$PROGRAM" run grid --jitter 0 --for 3m --cut e1@2s > out
+grep -qxF 'Committed 12,883 commands, the last at 179.997 s.' out
+test "$(tail -n 1 out)" = 'Messages per commit: 7.1.'
+
 # The leader outlives its write quorums for a minute. Each client then loses a command every 110 ms,
 # and the leader has all of those to finish before it can commit again.
 { echo "room near = n1, n2"; echo "room far = f1"; } > three
