@@ -327,6 +327,38 @@ test "commands that reach the log after they timed out aren't shown as committed
   })
 }
 
+test "run names each outage that it didn't reach, as it was typed" with scenarios {
+  stdout = """
+    e1 was elected at 0.020 s.
+    Committed 960 commands, the last at 9.994 s.
+    Commit time: median 0.40 ms, p99 0.40 ms, longest 20.40 ms.
+    Messages per commit: 4.0.
+    Not reached: --down east@1m..2m (the run ended at 9.994 s).
+    Not reached: --cut w1,annex@10000ms (the run ended at 9.994 s).
+
+    """
+  with_examples(() => {
+    expect run_command("run grid --jitter 0 --cut w1,annex@10000ms --down east@1m..2m")
+      == CommandResult { stdout }
+  })
+}
+
+test "a stalled run reaches the outages that start before its deadline" with scenarios {
+  stdout = """
+    a was elected at 0.004 s.
+    Committed 36 commands, the last at 0.498 s.
+    Commit time: median 4.00 ms, p99 8.00 ms, longest 8.00 ms.
+    Messages per commit: 2.0.
+    Not reached: --cut a@11s (the run ended at 11.000 s).
+    Stalled: 1 command still waiting at 11.000 s.
+
+    """
+  with_examples(() => {
+    expect run_command("run pair --jitter 0 --for 1s --down b@500ms --cut a@5s --cut a@11s")
+      == CommandResult { stdout }
+  })
+}
+
 test "only run takes a timeout, and it has to be above 0" with scenarios {
   with_examples(() => {
     expect run_command("run pair --timeout 0s")
