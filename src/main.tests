@@ -1,4 +1,5 @@
 // These tests run the real main on a simulated machine that has the examples.
+import random
 import server/scenarios { CommandResult, run_command, write_file }
 
 const grid: [u8] = embed "../examples/grid.quorums"
@@ -356,6 +357,42 @@ test "a stalled run reaches the outages that start before its deadline" with sce
   with_examples(() => {
     expect run_command("run pair --jitter 0 --for 1s --down b@500ms --cut a@5s --cut a@11s")
       == CommandResult { stdout }
+  })
+}
+
+// The time at the end of a line such as "Stalled: no leader was elected by 1.500 s.", in ms.
+fn closing_ms(line: Str) -> Int {
+  seconds = line.words().list().last_items(2)[0]
+  seconds.replace(".", "").to_int() else panic("the line ends with a time")
+}
+
+test "however a run ends, each outage starts before that or is named" (seed: u32) with scenarios {
+  // These end with a commit, a timeout or a stall, and always at a whole millisecond.
+  var rng = random.new(seed)
+  fault = ["", " --loss 100", " --down b@50ms"][rng.below(3)]
+  timeout = ["", " --timeout 6ms", " --timeout 70ms"][rng.below(3)]
+  command = "run pair --jitter 0 --for {rng.between(100, 200)}ms{fault}{timeout}"
+  with_examples(() => {
+    // No quorum needs c, so its outages change nothing else.
+    write_file("pair", "{pair}room far = c\nround_trip one far = 4ms\nround_trip two far = 4ms")
+    plain = run_command(command).stdout
+    end = plain.lines().filter(line => line.ends_with(" s.")).map(closing_ms).max()
+      else panic("a run says how it ended")
+    ended = "the run ended at {end / 1000}.{(end % 1000).zero_pad(3)} s"
+
+    var options = "", downs = "", cuts = ""
+    for _ in 0..6 {
+      from = [end - 1, end, end + 1, rng.below(2 * end)][rng.below(4)]
+      is_down = rng.chance(0.5)
+      option = if is_down { "--down c@{from}ms" } else { "--cut far@{from}000us..2h" }
+      options.add(" {option}")
+      edit named = if is_down { downs } else { cuts }
+      if from >= end { named.add("Not reached: {option} ({ended}).\n") }
+    }
+
+    stall = plain.find_bytes("Stalled") else plain.size
+    expect run_command("{command}{options}")
+      == CommandResult { stdout: "{plain[..stall]}{downs}{cuts}{plain[stall..]}" }
   })
 }
 
