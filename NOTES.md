@@ -26,6 +26,7 @@
 13. Each command that's offered is counted exactly once: as committed, as timed out, or as still waiting.
 14. If no command times out, `run` gives the same answer with or without `--timeout`.
 15. A replaced leader gets no new commands.
+16. Every outage that's given either starts before the run ends, or is named as not reached.
 
 ## Other rules
 - A reply is missing after twice the round trip of the slowest chosen server that hadn't yet replied, and
@@ -48,6 +49,8 @@
 - A command that would time out just at the run's deadline is still waiting, since nothing happens then.
 - If no leader was ever elected and a client is still waiting, the `Stalled` line says that no leader was
   elected and gives no count, even after timeouts.
+- An outage's start is compared with the run's exact end, which the `Not reached` line rounds to 1 ms. One
+  that's given twice is named twice.
 - A message is lost if its path is cut as it leaves or arrives, or its receiver is down as it arrives.
 - A commit time is that of a client beside the leader, with no disk writes.
 - Commit times are shown to 0.01 ms, so one under 5 µs shows as 0.00 ms.

@@ -126,6 +126,11 @@ the latest of `--for` and the ends of the `--down` and `--cut` outages. **It doe
 that ends more than an hour after `--for` is up,** or that has no end. A run that gives up still exits
 with 0, and ends with a line such as `Stalled: 1 command still waiting at 20.000 s.`
 
+A run isn't lengthened to reach an outage. Each one that starts as the run ends, or later, is named before
+any `Stalled` line, with the `--down`s first. Raise `--for` to try it.
+
+    Not reached: --down east@1m..2m (the run ended at 9.997 s).
+
 ### Let the clients give up
 
 A client waits as long as it takes, so an outage shows as one slow command. To see how many requests it
@@ -208,6 +213,8 @@ show that all three checks work.
   under random faults.
 - That a new command goes to the leader, and to none that's been replaced. This is tried under random faults.
 - That a run keeps to its deadline, and so outlasts each outage that ends within the hour.
+- That each outage starts before the run ends, or is named as not reached. This is tried on random runs that
+  end with a commit, a timeout or a stall.
 - That a run's commit times, with its timeouts, cover all of each client's wait. This is tried under random
   faults.
 - That a commit at the last moment is in time, that a timeout that's never reached changes nothing, that

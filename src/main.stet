@@ -67,7 +67,7 @@ fn assess(cluster: Cluster, options: RiskOptions) {
 fn run(cluster: Cluster, options: RunOptions) {
   scenario = options.scenario(cluster) catch e { fail Failure.bad_input(e.message) }
   outcome = simulation.run(cluster, checked_quorums(cluster), scenario)
-  Console.print(summary.describe_run(cluster, outcome))
+  Console.print(summary.describe_run(cluster, scenario.conditions.outages, outcome))
 }
 
 fn main() -> u8 {

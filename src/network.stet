@@ -9,8 +9,13 @@ pub const default_jitter: Percent = 10.0
 // and can reach only one another.
 pub type OutageKind = down | cut
 
-// It lasts for good if `until` is none.
-pub data Outage { kind: OutageKind, servers: Set<Server>, from: Duration, until: Duration? }
+pub data Outage {
+  kind: OutageKind,
+  servers: Set<Server>,
+  from: Duration,
+  until: Duration?,   // none if it lasts for good
+  option: Text = "",  // as it was typed, if it came from the command line
+}
 
 pub data Conditions {
   loss: Percent = 0.0,

@@ -73,11 +73,11 @@ fn parse_outage(kind: OutageKind, text: Str, cluster: Cluster) -> Outage {
   (start, end) = times.cut_text("..")
   from = time.parse_duration(start) else fail misspelled
   if from < 0s { fail misspelled }
-  end_text = end else return Outage { kind, servers, from, until: none }
+  end_text = end else return Outage { kind, servers, from, until: none, option }
   until = time.parse_duration(end_text) else fail misspelled
   if until <= from {
     fail InvalidOption { message: "{option}: it has to end after it starts" }
   }
 
-  Outage { kind, servers, from, until }
+  Outage { kind, servers, from, until, option }
 }

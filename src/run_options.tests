@@ -16,9 +16,27 @@ test "every option reaches the scenario" {
   }
 
   outages: List<Outage> = [
-    Outage { kind: :down, servers: Set.of([0, 1, 2]), from: 0s, until: none },
-    Outage { kind: :down, servers: Set.of([3, 6, 7, 8]), from: 2s, until: 5s },
-    Outage { kind: :cut, servers: Set.of([1]), from: 1s, until: 1500ms },
+    Outage {
+      kind: :down,
+      servers: Set.of([0, 1, 2]),
+      from: 0s,
+      until: none,
+      option: "--down east@0s",
+    },
+    Outage {
+      kind: :down,
+      servers: Set.of([3, 6, 7, 8]),
+      from: 2s,
+      until: 5s,
+      option: "--down w1,annex@2s..5s",
+    },
+    Outage {
+      kind: :cut,
+      servers: Set.of([1]),
+      from: 1s,
+      until: 1500ms,
+      option: "--cut e2@1s..1.5s",
+    },
   ]
   expect options.scenario(cluster_with(any_column(), any_row())) == Scenario {
     first_leader: 4,

@@ -49,6 +49,12 @@ pub data Outcome {
   deadline: Duration,            // when the run gave up on them, or would have
 }
 
+// When the last client finished, or the deadline if the run stalled.
+pub fn Outcome.end(self) -> Duration {
+  if @waiting_clients > 0 { return @deadline }
+  max(@commits.last()?.at else 0s, @timeouts.last()?.at else 0s)
+}
+
 type Action = deliver(Envelope) | wake(Server) | restart(Server) | offer | time_out(command: Int)
 
 // Events at the same time happen in the order of their numbers, except that timeouts come last. So

@@ -1,5 +1,6 @@
 // Sums up a simulated run for people.
 import ./cluster { Cluster }
+import ./network { Outage }
 import ./simulation { Outcome }
 
 pub data CommitTimes { median: Duration, p99: Duration, longest: Duration }
@@ -26,7 +27,7 @@ pub fn in_ms(time: Duration) -> Text { "{(F64(time.micros()) / 1000.0).to_fixed(
 
 fn in_seconds(time: Duration) -> Text { "{time.float_seconds().to_fixed(3)} s" }
 
-pub fn describe_run(cluster: Cluster, outcome: Outcome) -> Text {
+pub fn describe_run(cluster: Cluster, outages: [Outage], outcome: Outcome) -> Text {
   var lines = outcome.victories.map(victory => {
     "{cluster.machines[victory.leader].name} was elected at {in_seconds(victory.at)}."
   })
@@ -45,6 +46,13 @@ pub fn describe_run(cluster: Cluster, outcome: Outcome) -> Text {
     lines.push(
       "Timed out: {outcome.timeouts.size.with_noun("command", "commands")}, the last at {in_seconds(last.at)}."
     )
+  }
+
+  end = outcome.end()
+  for outage in outages {
+    if outage.from >= end {
+      lines.push("Not reached: {outage.option} (the run ended at {in_seconds(end)}).")
+    }
   }
 
   if outcome.waiting_clients == 0 { return lines.join("\n") }
