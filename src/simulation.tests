@@ -262,6 +262,18 @@ test "a command that would time out just at the deadline is still waiting" {
   expect simulation.outcome.deadline == 12s
 }
 
+test "an outage that's twice as long costs clients that time out at most twice the messages" {
+  messages = [3s, 6s].map(length => {
+    outage = Outage { kind: :down, servers: Set.of([1, 3, 6]), from: 1s, until: 1s + length }
+    scenario = Scenario { ..calm([outage]), length: 2s + length, clients: 3, timeout: 100ms }
+    outcome = run_with(dual(any_row()), any_row(), scenario)
+    expect outcome.commits.last() is some(last) and last.at > 1s + length
+    outcome.write_messages
+  })
+
+  expect messages[1] <= 2 * messages[0]
+}
+
 // The servers that have this command among the proposals of their present ballot.
 fn Simulation.proposers_of(self, command: Int) -> List<Server> {
   @system.nodes.filter_map(node => {
