@@ -486,6 +486,67 @@ test "in any storm, a timeout that's just long enough changes nothing" (seed: u3
     == outcome
 }
 
+// A random quorum of a formula that leaves out a3, with no server to spare.
+fn random_quorum(edit rng: random.Rng, formula: Formula) -> Set<Server> {
+  var order: List<Server> = [0, 1, 2, 3, 4, 5, 6, 7]
+  rng.shuffle(edit order)
+  formula.trim(Set.of(order), order)
+}
+
+// a3 leads, and clients that time out keep it supplied with commands.
+fn busy(edit rng: random.Rng, outages: [Outage]) -> Scenario {
+  Scenario {
+    first_leader: 8,
+    length: 5s,
+    clients: 1 + rng.below(3),
+    pause: 5ms,
+    timeout: 1ms * rng.between(50, 500),
+    conditions: Conditions { jitter: 100.0, outages },
+    seed: u64(rng.below(1000)),
+  }
+}
+
+test "late in any outage, only new commands and each leader's oldest cost messages" (seed: u32) {
+  set_time_limit(120s)
+  var rng = random.new(seed)
+  election = random_formula(edit rng, 8, 3)
+
+  // Every write quorum needs one of these servers.
+  servers = random_quorum(edit rng, election)
+  kind: OutageKind = if rng.chance(0.5) { :down } else { :cut }
+  scenario = busy(edit rng, [Outage { kind, servers, from: 500ms, until: none }])
+  var simulation = simulation_with(election, dual(election), scenario)
+  simulation.run_before(3s)
+  (messages, commands) = (simulation.write_messages, simulation.command_count)
+  simulation.run_before(4s)
+
+  // A try is at most 8 proposals and 8 acceptances, and a leader retries ten times a second.
+  new_tries = simulation.command_count - commands + scenario.clients
+  retries = 10 * simulation.system.nodes.count(node => node.is_leading())
+  expect simulation.write_messages - messages <= 16 * new_tries + 8 * retries
+}
+
+test "within five heartbeat periods of being able to write, a leader catches up" (seed: u32) {
+  set_time_limit(120s)
+  var rng = random.new(seed)
+  election = random_formula(edit rng, 8, 3)
+  until = 1ms * rng.between(600, 2500)
+  blockers = random_quorum(edit rng, election)
+  var outages: List<Outage> = [Outage { kind: :down, servers: blockers, from: 500ms, until }]
+
+  // All but one write quorum stop for good meanwhile, so the leader may choose the wrong ones.
+  for server in set_of_bits(255).difference(random_quorum(edit rng, dual(election))) {
+    outages.push(down(server, until - 1ms * rng.below(500), none))
+  }
+
+  var simulation = simulation_with(election, dual(election), busy(edit rng, outages))
+  simulation.run_before(until)
+  (commits, commands) = (simulation.outcome.commits.size, simulation.command_count)
+  simulation.run_before(until + 50ms * 5)
+  expect simulation.outcome.commits.size > commits
+  for command in 0..commands { expect simulation.system.nodes[8].log.has(command) }
+}
+
 fn is_write_between_servers(action: Action) -> Bool {
   :deliver(mail) = action else return false
   mail.from != mail.to and mail.message is :propose(_) | :accepted(_)
