@@ -1,12 +1,9 @@
 # Notes
 
 ## Open questions
-1. Is it all right that a command that timed out can still take a place in the log? The ticket for
-   `--timeout` says that it takes none, and that holds if no leader had proposed it yet. But once it's
-   proposed, a write quorum may have accepted it, and no server can rule that out. A new leader can't even
-   tell whether the old one committed it just before it died. Dropping or replacing it would break rules
-   3 and 4, so those win: the servers finish its slot as they would any other. It still counts only as
-   timed out. Should `run` also say how many such commands reached the log?
+1. Is it enough that the five heartbeat periods of rule 18 cover the commands that the leader already has? If
+   those have all timed out, the first commit is of a later one. That waits for `--pause`, and by rule 5 it
+   may spend three tries on servers that have stopped unnoticed, so it can come after the five periods.
 
 ## Rules that must always hold
 1. Formulas that allow an election quorum and a write quorum with no common server are refused, with a
@@ -27,6 +24,9 @@
 14. If no command times out, `run` gives the same answer with or without `--timeout`.
 15. A replaced leader gets no new commands.
 16. Every outage that's given either starts before the run ends, or is named as not reached.
+17. A leader's retries don't multiply as an outage goes on.
+18. Commits resume once faults end. If no message is lost, a leader that can write again finishes the commands
+    that it has within five heartbeat periods.
 
 ## Other rules
 - A reply is missing after twice the round trip of the slowest chosen server that hadn't yet replied, and
@@ -34,6 +34,9 @@
   for them.
 - Once everyone is being asked, the wait between tries doubles up to two heartbeat periods, but is never
   less than above.
+- A leader takes it that it can't write once it has had unfinished writes for 20 heartbeat periods, and none
+  has been decided. Very heavy loss can do that too. It then retries only the oldest, but still widens each
+  other one until it has asked everyone. Any decision has it retry them all at once.
 - A server that missed a reply is marked silent until it's heard from again, or until the server that
   asked it restarts or starts a poll.
 - A leader sends a heartbeat every 50 ms, or twice the longest round trip between two servers if that's
@@ -57,8 +60,8 @@
 - A repeated message comes up to 1 s after the original. A server's messages to itself take no time, are
   never lost, and aren't counted.
 - Messages per commit counts only proposals and acceptances, and only those sent up to the last commit.
-  So the retries during an outage count if a commit follows them, even those for commands that timed out.
-  It's not a commit when one of those reaches the log.
+  So the retries during an outage count if a commit follows them, even those for commands that timed out,
+  and those of a leader that's been replaced. It's not a commit when a timed-out command reaches the log.
 - The report lists up to three rooms failing together, unless `--max-down` says otherwise. It leaves out
   the loss of every room, unless there's only one.
 - A pause is the commit time of the command that's held up by a failure 20 heartbeat periods into a trial.

@@ -151,8 +151,11 @@ clients have all finished hasn't stalled, even if it never had a leader.
 
 **A command that a leader had already proposed may still reach the log after it has timed out.** A write
 quorum may have accepted it, so the servers can't safely drop it. It still counts only as timed out. A
-leader keeps retrying such commands, which adds to the messages per commit if a commit follows, and later
+leader has to finish such commands, which adds to the messages per commit if a commit follows, and later
 commands wait behind them. A command that timed out before it was proposed takes no place in the log.
+
+A leader that hasn't been able to write for 20 heartbeat periods keeps retrying only its oldest command. It
+still proposes each new one, and goes back to them all as soon as any is decided.
 
 ## What's proved
 
@@ -212,6 +215,9 @@ show that all three checks work.
 - That commands do commit once faults end, and reach every log. This is tried on random formulas
   under random faults.
 - That a new command goes to the leader, and to none that's been replaced. This is tried under random faults.
+- That a leader's retries don't multiply as an outage goes on, and that it finishes the commands that it has
+  within five heartbeat periods of being able to write, if no message is lost. These are tried on random
+  formulas and outages.
 - That a run keeps to its deadline, and so outlasts each outage that ends within the hour.
 - That each outage starts before the run ends, or is named as not reached. This is tried on random runs that
   end with a commit, a timeout or a stall.
@@ -237,10 +243,10 @@ grid. The check is exact, so some shapes take exponential time. If both quorums 
 whole column, it takes 2 seconds and 600 MB on 7 × 7, and over 7 GB on 8 × 8. Logs are never compacted,
 so a simulated hour with one client takes 300 to 450 MB, or about 500 MB with `--timeout 1h`.
 
-While a leader is up but can't write, it retries every command that has timed out, so a run's time grows
-with the square of that outage's length. On the grid with `--timeout 100ms`, a minute of it takes 0.1
-seconds with one client and 3 to 10 with twenty, and ten minutes take 10 seconds with one. An hour with
-`--timeout 1s` takes 45 seconds. An hour with no leader takes under a second.
+While a leader is up but can't write, it keeps every command that has timed out, so a run's time, memory and
+messages grow in proportion to that outage's length. On the grid with twenty clients and `--timeout 100ms`,
+five minutes of it take 1 second and 300 MB, and an hour takes 10 seconds and 1.7 GB. Each leader that's
+elected meanwhile proposes those commands again. An hour with no leader takes under a second.
 
 `risk` takes under a second on nine servers, on a majority of majorities in 25 rooms of three, and on
 whole rooms against whole columns on a 10 × 10 grid. A majority of 301 servers in three rooms takes

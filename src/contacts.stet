@@ -71,6 +71,11 @@ pub fn Peers.widen(edit self, edit canvass: Canvass, formula: Formula, now: Dura
   @plan(edit canvass, formula, now)
 }
 
+// If so, another try can only repeat the request.
+pub fn Peers.has_asked_everyone(self, canvass: Canvass) -> Bool {
+  canvass.awaited.size + canvass.replied.size == @round_trips.size
+}
+
 pub fn Canvass.note_reply(edit self, server: Server) {
   claim every other: Server {
     @awaited.has(other) == ((old @awaited).has(other) and other != server)

@@ -18,6 +18,10 @@ const beats_before_poll = 5
 // A request that finds no quorum slows down to one try in this many heartbeat periods.
 const beats_of_backoff = 2
 
+// A leader takes it that it can't write once it has waited this many heartbeat periods without a
+// decision. That's long enough that lost messages alone seldom do it.
+const beats_before_shelving = 20
+
 pub type Message =
   | poll(started_at: Duration)  // asks whether the receiver has lost its leader too
   | support(started_at: Duration)
@@ -47,9 +51,35 @@ type Leadership {
 
   // No write's deadline is earlier than this.
   next_retry: Duration? = none,
+
+  // Since this time, it has had unfinished writes and none has been decided.
+  waiting_since: Duration = 0s,
+
+  // While it can't write, it keeps retrying only its oldest write, which the log is waiting for.
+  // Each other one stays here from when everyone has been asked until the next decision.
+  shelved: List<Write> = [],
 }
 
 type Write { proposal: Proposal, canvass: Canvass }
+
+fn Leadership.shelve(edit self, peers: Peers, oldest: Slot, now: Duration) {
+  due = @writes.filter_map((slot, write) => {
+    is_due = now >= write.canvass.deadline and peers.has_asked_everyone(write.canvass)
+    if is_due and slot > oldest { slot } else { none }
+  })
+
+  for slot in due {
+    @shelved.push(@writes.swap_remove(slot) else panic("it was just found"))
+  }
+}
+
+// Their deadlines have passed, so they're retried at once.
+fn Leadership.unshelve(edit self, now: Duration) {
+  for write in take replace(edit @shelved, []) {
+    @writes[write.proposal.slot] = write
+    @next_retry = now
+  }
+}
 
 pub type Node {
   pub readonly id: Server,
@@ -88,7 +118,8 @@ pub type Node {
     has_said(envelope.message, @acceptor, @proposer, @learner)
   }
   claim if @role is :leading(leadership) {
-    every _, write in leadership.writes { @proposer.proposals.has(write.proposal) }
+    (every _, write in leadership.writes { @proposer.proposals.has(write.proposal) })
+      and every write in leadership.shelved { @proposer.proposals.has(write.proposal) }
   }
 
   // It leads only while it holds promises that satisfy the election formula.
@@ -233,7 +264,7 @@ pub fn Node.receive(edit self, from: Server, message: Message, now: Duration) {
       @outbox.send(from, :accepted(acceptance))
     }
     :promise(promise) => @count_promise(promise, now)
-    :accepted(acceptance) => @count_acceptance(acceptance)
+    :accepted(acceptance) => @count_acceptance(acceptance, now)
     :outbid(ballot) => @note_ballot(ballot, now)
     :heartbeat(ballot) => {
       @note_leader(ballot, now)
@@ -243,7 +274,7 @@ pub fn Node.receive(edit self, from: Server, message: Message, now: Duration) {
     :alive(next_slot) => @send_decisions(from, next_slot)
     :decisions(decisions) => for decision in decisions {
       @learner.adopt(decision)
-      @finish(decision.proposal.slot)
+      @finish(decision.proposal.slot, now)
     }
   }
 }
@@ -278,6 +309,10 @@ pub fn Node.tick(edit self, now: Duration) {
         for server in 0..@size {
           if server != @id { @outbox.send(server, :heartbeat(@proposer.ballot)) }
         }
+      }
+
+      if now - leadership.waiting_since >= @heartbeat_period * beats_before_shelving {
+        leadership.shelve(@peers, @log.next_slot, now)
       }
 
       for _, edit write in leadership.writes {
@@ -375,10 +410,11 @@ fn Node.write(edit self, slot: Slot, entry: Entry, now: Duration) {
   canvass = @peers.canvass(@quorums.write, now)
   @outbox.ask(canvass, :propose(proposal))
   leadership.next_retry = min(leadership.next_retry else canvass.deadline, canvass.deadline)
+  if leadership.writes.is_empty() { leadership.waiting_since = now }
   leadership.writes[slot] = Write { proposal, canvass }
 }
 
-fn Node.count_acceptance(edit self, acceptance: Acceptance) {
+fn Node.count_acceptance(edit self, acceptance: Acceptance, now: Duration) {
   proved require @heard.has(:accepted(acceptance))
 
   :leading(leadership) = edit @role else return
@@ -387,7 +423,7 @@ fn Node.count_acceptance(edit self, acceptance: Acceptance) {
   if acceptance.proposal != write.proposal { return }
   write.canvass.note_reply(acceptance.from)
   @learner.count(acceptance)
-  if @learner.decided.has(slot) { @finish(slot) }
+  if @learner.decided.has(slot) { @finish(slot, now) }
 }
 
 fn Node.send_decisions(edit self, to: Server, first_slot: Slot) {
@@ -400,7 +436,11 @@ fn Node.send_decisions(edit self, to: Server, first_slot: Slot) {
 }
 
 // Stops writing to a slot that's been decided, and commits all that has no gap before it.
-fn Node.finish(edit self, slot: Slot) {
-  if edit @role is :leading(leadership) { _ = leadership.writes.swap_remove(slot) }
+fn Node.finish(edit self, slot: Slot, now: Duration) {
+  if edit @role is :leading(leadership) and leadership.writes.swap_remove(slot) is not none {
+    leadership.waiting_since = now
+    leadership.unshelve(now)
+  }
+
   while @learner.decided.get(@log.next_slot) is some(proposal) { @log.apply(proposal.entry) }
 }

@@ -283,6 +283,51 @@ test "each write widens at its own deadline" {
   }
 }
 
+// Runs server 0 up to `end`, and returns the slot of each proposal that it sends to server 2.
+fn Bench.retries_until(edit self, end: Duration, deaf: [Server]) -> List<Slot> {
+  var slots = List<Slot>()
+  @settle(deaf)
+  while @nodes[0].deadline() < end {
+    @wake(0)
+    @collect()
+    for mail in @mail {
+      if mail.to == 2 and mail.message is :propose(proposal) { slots.push(proposal.slot) }
+    }
+
+    @settle(deaf)
+  }
+
+  @now = end
+  slots
+}
+
+test "after 20 heartbeat periods of waiting, only the oldest write is retried until a decision" {
+  var bench = Bench()
+  bench.elect(0)
+
+  // The time that it had nothing to write doesn't count.
+  expect bench.retries_until(5s, deaf: []) == []
+  for command in 0..3 { bench.nodes[0].submit(command, 5s) }
+  _ = bench.retries_until(5.9s, deaf: [2, 3, 6])
+  expect bench.retries_until(6s, deaf: [2, 3, 6]) == [0, 1, 2]
+  expect bench.retries_until(6.3s, deaf: [2, 3, 6]) == [0, 0, 0]
+  expect bench.retries_until(6.4s, deaf: []) == [0, 1, 2]
+  expect bench.nodes[0].log.commands == [0, 1, 2]
+}
+
+test "a leader that can't write still widens a new write until it has asked everyone" {
+  var bench = Bench()
+  bench.elect(0)
+  bench.nodes[0].submit(0, 0s)
+  _ = bench.retries_until(2s, deaf: [2, 3, 6])
+
+  // Server 3 is back for a moment, so its row is tried first.
+  _ = bench.answers(0, 3, :alive(0))
+  bench.nodes[0].submit(1, 2s)
+  expect bench.recipients() == [3, 4, 5]
+  expect bench.retries_until(3s, deaf: [2, 3, 6]).count(slot => slot == 1) == 1
+}
+
 test "a command that's in the log isn't written again" {
   var bench = Bench()
   bench.elect(0)

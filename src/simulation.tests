@@ -530,21 +530,25 @@ test "within five heartbeat periods of being able to write, a leader catches up"
   set_time_limit(120s)
   var rng = random.new(seed)
   election = random_formula(edit rng, 8, 3)
-  until = 1ms * rng.between(600, 2500)
+  until = 1ms * rng.between(600, 4000)
   blockers = random_quorum(edit rng, election)
   var outages: List<Outage> = [Outage { kind: :down, servers: blockers, from: 500ms, until }]
 
-  // All but one write quorum stop for good meanwhile, so the leader may choose the wrong ones.
+  // All but one write quorum stop for good: with those, or so late that the leader may not notice.
+  stop_late = rng.chance(0.5)
   for server in set_of_bits(255).difference(random_quorum(edit rng, dual(election))) {
-    outages.push(down(server, until - 1ms * rng.below(500), none))
+    outages.push(down(server, if stop_late { until - 1ms * rng.below(500) } else { 500ms }, none))
   }
 
   var simulation = simulation_with(election, dual(election), busy(edit rng, outages))
   simulation.run_before(until)
   (commits, commands) = (simulation.outcome.commits.size, simulation.command_count)
   simulation.run_before(until + 50ms * 5)
-  expect simulation.outcome.commits.size > commits
   for command in 0..commands { expect simulation.system.nodes[8].log.has(command) }
+
+  // If those had all timed out, the next may spend its first three tries on servers that stopped
+  // late.
+  expect simulation.outcome.commits.size > commits or stop_late
 }
 
 fn is_write_between_servers(action: Action) -> Bool {

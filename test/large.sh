@@ -47,14 +47,22 @@ END
 grep -qxF 'Committed 12,883 commands, the last at 179.997 s.' out
 test "$(tail -n 1 out)" = 'Messages per commit: 7.1.'
 
+# The leader can't write for minutes, while twenty clients keep giving it commands that time out.
+"$PROGRAM" run grid --jitter 0 --for 6m --clients 20 --down e2,w1,a1@2s --timeout 100ms --cut west@7m > out
+grep -qxF 'Timed out: 65,100 commands, the last at 360.046 s.' out
+test "$(tail -n 1 out)" = 'Not reached: --cut west@7m (the run ended at 360.046 s).'
+"$PROGRAM" run grid --for 6m --clients 20 --down e2,w1,a1@2s..5m --timeout 100ms > out
+grep -qxF 'Committed 118,868 commands, the last at 360.000 s.' out
+grep -qxF 'Messages per commit: 12.8.' out
+
 # The leader outlives its write quorums for a minute. Each client then loses a command every 110 ms,
 # and the leader has all of those to finish before it can commit again.
 { echo "room near = n1, n2"; echo "room far = f1"; } > three
 printf 'round_trip near near = 400us\nround_trip near far = 4ms\n' >> three
 printf 'election = any(near, far)\nwrite = all(near, far)\n' >> three
 "$PROGRAM" run three --for 70s --clients 20 --jitter 0 --down far@2s..62s --timeout 100ms > out
-grep -qxF 'Committed 14,160 commands, the last at 69.992 s.' out
-test "$(tail -n 1 out)" = 'Timed out: 10,920 commands, the last at 62.052 s.'
+grep -qxF 'Committed 14,260 commands, the last at 69.996 s.' out
+test "$(tail -n 1 out)" = 'Timed out: 10,900 commands, the last at 61.942 s.'
 
 for a in $(seq 9); do
   echo "room r$a = s$a"
