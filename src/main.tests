@@ -221,6 +221,21 @@ test "a leader that's cut off adds only the retries of the command that it had" 
   })
 }
 
+test "healing the cut around a first leader that never won stops nothing" with scenarios {
+  stdout = """
+    e2 was elected at 0.330 s.
+    Committed 930 commands, the last at 9.992 s.
+    Commit time: median 0.40 ms, p99 0.40 ms, longest 330.68 ms.
+    Messages per commit: 4.0.
+
+    """
+  cut = each("a3@0s", "a3@0s..5s")
+  with_examples(() => {
+    expect run_command("run grid --jitter 0 --seed 11 --leader a3 --cut {cut} --down west@3s")
+      == CommandResult { stdout }
+  })
+}
+
 test "run counts the commands that time out while a leader is replaced" with scenarios {
   stdout = """
     e1 was elected at 0.004 s.
