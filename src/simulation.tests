@@ -336,6 +336,36 @@ test "after any storm, on any shape of quorum, every log has every command once"
   }
 }
 
+test "an opening campaign that never won unseats nobody, whoever is cut off with it" (seed: u32) {
+  set_time_limit(120s)
+  var rng = random.new(seed)
+
+  // Draws cuts until one keeps the first leader from winning, and lets another server win.
+  loop {
+    election = random_formula(edit rng, 9, 3)
+    from = if rng.chance(0.5) { 0s } else { 1us * rng.below(24_000) }
+    cut = Outage { kind: :cut, servers: set_of_bits(rng.below(512)), from, until: 2s }
+    scenario = Scenario {
+      ..calm([cut]),
+      first_leader: rng.below(9),
+      length: 4s,
+      pause: 100ms,
+      seed,
+    }
+
+    var simulation = simulation_with(election, dual(election), scenario)
+    simulation.run_before(2s)
+    winners = simulation.outcome.victories.map(victory => victory.leader)
+    if winners.has(scenario.first_leader) { continue }
+    ballot = simulation.highest_won else continue
+
+    simulation.run_to_end()
+    expect simulation.system.nodes[ballot.owner].is_leading() and simulation.highest_won == ballot
+    expect simulation.outcome.waiting_clients == 0
+    return
+  }
+}
+
 test "a run outlasts all outages that end within an hour after its time is up" (seed: u32) {
   set_time_limit(120s)
   var rng = random.new(seed)
