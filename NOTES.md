@@ -44,6 +44,8 @@
 - A follower seeks election after 5 to 10 silent heartbeat periods, and campaigns only if an election
   quorum hasn't heard from a leader for 3, or since restarting. The first leader skips that poll, so the
   report's Election leaves it out.
+- The opening campaign ranks below every other, whichever server is the `--leader`. So promises to it hold up
+  no other candidate, even if that server stopped mid-campaign.
 - A server that comes back keeps its promises, votes, last ballot and decisions, and nothing else.
 - A client always finds the leader, and offers its waiting command again to each new one. It never
   offers one that has timed out.

@@ -131,6 +131,11 @@ any `Stalled` line, with the `--down`s first. Raise `--for` to try it.
 
     Not reached: --down east@1m..2m (the run ended at 9.997 s).
 
+A server campaigns only once a poll shows that an election quorum has lost its leader. The `--leader`'s opening
+campaign skips that, but if it never won, it can't unseat a leader that was elected meanwhile. **A later
+candidate that's cut off mid-campaign still can, when its cut heals.** If no election quorum is left by then,
+the cluster stops. On the grid, `--down e1@0s..1s --cut a2@330ms..5s --down west@3s` stalls in that way.
+
 ### Let the clients give up
 
 A client waits as long as it takes, so an outage shows as one slow command. To see how many requests it
@@ -218,6 +223,7 @@ show that all three checks work.
 - That a leader's retries don't multiply as an outage goes on, and that it finishes the commands that it has
   within five heartbeat periods of being able to write, if no message is lost. These are tried on random
   formulas and outages.
+- That an opening campaign that never won unseats nobody. This is tried on random formulas and cuts.
 - That a run keeps to its deadline, and so outlasts each outage that ends within the hour.
 - That each outage starts before the run ends, or is named as not reached. This is tried on random runs that
   end with a commit, a timeout or a stall.

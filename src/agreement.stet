@@ -145,7 +145,7 @@ proof fn a_chosen_entry_is_kept(system: System, chosen: Proposal, later: Proposa
     and was_proposed(later, system.nodes)
   require later.slot == chosen.slot and later.ballot >= chosen.ballot
   claim later.entry == chosen.entry
-  decreases (later.ballot.round, later.ballot.owner)
+  decreases (later.ballot.round, if later.ballot.has_support { 1 } else { 0 }, later.ballot.owner)
 
   if later.ballot > chosen.ballot {
     promises = system.nodes[later.ballot.owner].proposer.counted

@@ -227,8 +227,8 @@ pub fn Node.take_outbox(edit self) -> List<Envelope> {
 }
 
 // Asks an election quorum to make this server the leader.
-pub fn Node.campaign(edit self, now: Duration) {
-  prepare = @proposer.campaign(@highest_ballot, @log.next_slot)
+pub fn Node.campaign(edit self, now: Duration, has_support: Bool = false) {
+  prepare = @proposer.campaign(@highest_ballot, @log.next_slot, has_support)
   @highest_ballot = prepare.ballot
   canvass = @peers.canvass(@quorums.election, now)
   @outbox.ask(canvass, :prepare(prepare))
@@ -379,7 +379,7 @@ fn Node.count_support(edit self, from: Server, started_at: Duration, now: Durati
   if started_at != poll.started_at { return }
   poll.canvass.note_reply(from)
   poll.supporters.add(from)
-  if @quorums.election.is_met_by(poll.supporters) { @campaign(now) }
+  if @quorums.election.is_met_by(poll.supporters) { @campaign(now, has_support: true) }
 }
 
 fn Node.count_promise(edit self, promise: Promise, now: Duration) {

@@ -14,7 +14,10 @@ pub type Slot = Size
 pub type Entry = command(Int) | no_op
 
 // One attempt to lead. The owner breaks ties, so no two servers ever use the same ballot.
-pub data Ballot { round: Size, owner: Server }
+//
+// The opening campaign skips the poll, so it has no support, and ranks below the rest of its round.
+// Otherwise it could unseat a leader that was elected without ever hearing of it.
+pub data Ballot { round: Size, has_support: Bool = false, owner: Server }
 
 pub Ballot is Ordered
 
@@ -182,12 +185,18 @@ pub fn Proposer.new(id: Server, take election: Formula) -> Proposer {
 }
 
 // Starts an election for the slots from `first_slot` on, with a new ballot that's above `rival`.
-pub fn Proposer.campaign(edit self, rival: Ballot, first_slot: Slot) -> Prepare {
+pub fn Proposer.campaign(
+  edit self,
+  rival: Ballot,
+  first_slot: Slot,
+  has_support: Bool = false,
+) -> Prepare {
   claim result.ballot > rival and result.ballot > old @ballot
   claim @voters.is_empty()
 
   @resign()
   @ballot.round = max(@ballot.round, rival.round) + 1
+  @ballot.has_support = has_support
   @phase = :electing
   @first_slot = first_slot
   Prepare { ballot: @ballot, first_slot }
