@@ -435,6 +435,7 @@ test "run refuses options that make no sense" with scenarios {
       ("--down east@-1s", "write it like east@2s or e1,w1@2s..5s"),
       ("--down east@soon", "write it like east@2s or e1,w1@2s..5s"),
       ("--down east@1s..", "write it like east@2s or e1,w1@2s..5s"),
+      ("--down east@0s...15s", "write it like east@2s or e1,w1@2s..5s"),
     ] {
       expect run_command("run grid {option}") == bad_input("{option}: {problem}")
     }
