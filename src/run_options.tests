@@ -48,3 +48,21 @@ test "every option reaches the scenario" {
     seed: 9,
   }
 }
+
+test "an outage's times are read with two dots between them, and refused with any more" {
+  (start, from) = each(("0s", 0s), (".5s", 500ms), ("1.5s", 1500ms))
+  (end, until) = each(("15s", 15s), ("2.5s", 2500ms), ("5m", 5m), ("1m30s", 90s))
+  dots = each(2..6)
+
+  // Dots in a name don't count.
+  var cluster = cluster_with(any_column(), any_row())
+  cluster.rooms[0] = "far...east"
+  text = "far...east@{start}{".".repeat(dots)}{end}"
+  kind = each(OutageKind.all)
+  if dots == 2 {
+    outage = parse_outage(kind, text, cluster)
+    expect outage.from == from and outage.until == until
+  } else {
+    expect parse_outage(kind, text, cluster) fails InvalidOption { .. }
+  }
+}
