@@ -4,6 +4,8 @@
 1. Is it enough that the five heartbeat periods of rule 18 cover the commands that the leader already has? If
    those have all timed out, the first commit is of a later one. That waits for `--pause`, and by rule 5 it
    may spend three tries on servers that have stopped unnoticed, so it can come after the five periods.
+2. Should an outage with a dot too few be refused too? Most are, but `east@1m.30s` has one valid time, so it
+   starts at 60.3 s and never ends. The ticket names only three dots in a row.
 
 ## Rules that must always hold
 1. Formulas that allow an election quorum and a write quorum with no common server are refused, with a
@@ -54,6 +56,8 @@
 - A command that would time out just at the run's deadline is still waiting, since nothing happens then.
 - If no leader was ever elected and a client is still waiting, the `Stalled` line says that no leader was
   elected and gives no count, even after timeouts.
+- Three dots in a row in an outage's times are a mistake, so an end of half a second is `..0.5s`. A start may
+  be `.5s`, and a name may have any dots.
 - An outage's start is compared with the run's exact end, which the `Not reached` line rounds to 1 ms. One
   that's given twice is named twice.
 - A message is lost if its path is cut as it leaves or arrives, or its receiver is down as it arrives.

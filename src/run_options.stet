@@ -70,6 +70,9 @@ fn parse_outage(kind: OutageKind, text: Str, cluster: Cluster) -> Outage {
     servers.extend(named)
   }
 
+  // A third dot would be read as a decimal point, and turn 15s into .15s.
+  if times.contains("...") { fail misspelled }
+
   (start, end) = times.cut_text("..")
   from = time.parse_duration(start) else fail misspelled
   if from < 0s { fail misspelled }
