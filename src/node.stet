@@ -316,6 +316,7 @@ pub fn Node.tick(edit self, now: Duration) {
       }
 
       for _, edit write in leadership.writes {
+        invariant every _, other in leadership.writes { @proposer.proposals.has(other.proposal) }
         invariant every envelope in @outbox.envelopes {
           has_said(envelope.message, @acceptor, @proposer, @learner)
         }
