@@ -336,6 +336,20 @@ test "after any storm, on any shape of quorum, every log has every command once"
   }
 }
 
+test "several clients' commands all commit after outages that are long enough to shelve them" (
+  seed: u32,
+) {
+  set_time_limit(120s)
+  var rng = random.new(seed)
+  election = random_formula(edit rng, 9, 3)
+  var scenario = Scenario { ..calm(), clients: 3, pause: 100ms, conditions: storm(edit rng), seed }
+  for edit outage in scenario.conditions.outages {
+    outage.until = outage.from + 1ms * rng.between(1000, 5000)
+  }
+
+  expect run_with(election, dual(election), scenario).waiting_clients == 0
+}
+
 test "an opening campaign that never won unseats nobody, whoever is cut off with it" (seed: u32) {
   set_time_limit(120s)
   var rng = random.new(seed)
