@@ -1,11 +1,11 @@
 import ./formula { all_of, any_of }
-import ./shapes { any_row, cluster_with, row, servers, set_of_bits }
+import ./shapes { all_nine, any_row, cluster_with, row, servers }
 
 // The fewest rooms and the fewest servers, among nine servers in three rooms.
 fn fewest(hazard: Hazard, write: Formula, without: [Server]) -> (Int?, List<Server>?) {
   quorums = overlap.check(dual(write), write)
   machines = cluster_with(dual(write), write).machines
-  in_service = set_of_bits(511).difference(Set.of(without))
+  in_service = Set.of(all_nine).difference(Set.of(without))
   rooms = hazard.fewest_rooms(quorums, in_service, machines)
   (rooms?.size, hazard.fewest_servers(quorums, in_service)?.keys().sorted())
 }

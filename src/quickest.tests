@@ -1,12 +1,14 @@
 import random
 import ./formula { majority_of }
-import ./shapes { any_row, first_servers, majority_of_majorities, random_formula, set_of_bits }
+import ./shapes {
+  all_nine, any_row, first_servers, majority_of_majorities, random_formula, set_of_bits,
+}
 
 // As seen from server 4.
 const delays: List<Duration> = [4ms, 4ms, 4ms, 1ms, 0s, 1ms, 24ms, 24ms, 24ms]
 
 test "the nearest servers that satisfy the formula are chosen" {
-  everyone = set_of_bits(511)
+  everyone = Set.of(all_nine)
   expect quickest_quorum(any_row(), everyone, delays) == Set.of([3, 4, 5])
   expect quickest_quorum(majority_of_majorities(), everyone, delays) == Set.of([0, 1, 3, 4])
   expect quickest_quorum(majority_of(first_servers(9)), everyone, delays) == Set.of([0, 1, 3, 4, 5])

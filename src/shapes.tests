@@ -2,7 +2,9 @@
 import random
 import ./cluster { Cluster }
 import ./cluster_file
-import ./formula { Formula, Server, all_of, any_of, majority_of }
+import ./formula { Formula, Server, all_of, any_of, dual, majority_of }
+
+pub const all_nine: List<Server> = [0, 1, 2, 3, 4, 5, 6, 7, 8]
 
 pub fn servers(numbers: [Server]) -> List<Formula> { numbers.map(n => Formula.server(n)) }
 
@@ -55,4 +57,10 @@ pub const three_rooms = """
 
 pub fn cluster_with(election: Formula, write: Formula) -> Cluster {
   Cluster { ..cluster_file.parse("{three_rooms}election = e1\nwrite = e1"), election, write }
+}
+
+// Its writes only just overlap its elections, whose formula is over the first `size` servers.
+pub fn cluster_with_random_formulas(edit rng: random.Rng, size: Size = 9) -> Cluster {
+  election = random_formula(edit rng, size, 3)
+  cluster_with(election, dual(election))
 }

@@ -6,8 +6,8 @@ import ./network { Outage, OutageKind }
 import ./overlap
 import ./paxos { no_ballot }
 import ./shapes {
-  any_column, any_row, cluster_with, first_servers, majority_of_majorities, random_formula, row,
-  servers, set_of_bits,
+  all_nine, any_column, any_row, cluster_with, cluster_with_random_formulas, first_servers,
+  majority_of_majorities, row, servers, set_of_bits,
 }
 
 fn calm(outages: [Outage] = []) -> Scenario {
@@ -19,8 +19,22 @@ fn calm(outages: [Outage] = []) -> Scenario {
   }
 }
 
-fn run_with(election: Formula, write: Formula, scenario: Scenario) -> Outcome {
-  run(cluster_with(election, write), overlap.check(election, write), scenario)
+const east: List<Server> = [0, 1, 2]
+
+fn grid() -> Cluster { cluster_with(any_column(), any_row()) }
+
+fn same_for_both(formula: Formula) -> Cluster { cluster_with(formula, formula) }
+
+// Every quorum is e1 and w1, so the election and each write take 4 ms.
+fn pair() -> Cluster { same_for_both(all_of(servers([0, 3]))) }
+
+// Any server in the east can elect a leader, but a write needs all three.
+fn east_alone() -> Cluster { cluster_with(any_of(row(0)), all_of(row(0))) }
+
+fn quorums_of(cluster: Cluster) -> Quorums { overlap.check(cluster.election, cluster.write) }
+
+fn run_on(cluster: Cluster, scenario: Scenario) -> Outcome {
+  run(cluster, quorums_of(cluster), scenario)
 }
 
 fn waits(outcome: Outcome) -> List<Duration> {
@@ -37,7 +51,7 @@ test "a commit takes one round trip to the nearest write quorum, and involves no
     (majority_of_majorities(), majority_of_majorities(), 4ms, 4ms, 3),
     (majority, majority, 4ms, 4ms, 4),
   )
-  outcome = run_with(election, write, calm())
+  outcome = run_on(cluster_with(election, write), calm())
   expect outcome.victories == [Victory { leader: 0, at: election_time }]
   expect waits(outcome) == [election_time + commit_time, commit_time]
     and outcome.waiting_clients == 0
@@ -45,38 +59,36 @@ test "a commit takes one round trip to the nearest write quorum, and involves no
 }
 
 test "only one commit waits for a dead server, and it's used again when it's back" {
-  outage = Outage { kind: :down, servers: Set.of([1]), from: 500ms, until: 1s }
-  expect waits(run_with(any_column(), any_row(), calm([outage])))
-    == [20400us, 400us, 5ms, 4ms, 400us]
+  outage = down([1], 500ms, 1s)
+  expect waits(run_on(grid(), calm([outage]))) == [20400us, 400us, 5ms, 4ms, 400us]
 }
 
 test "another room takes over from a leader's room that fails" {
-  outage = Outage { kind: each(:down, :cut), servers: Set.of([0, 1, 2]), from: 1s, until: none }
-  outcome = run_with(majority_of_majorities(), majority_of_majorities(), calm([outage]))
+  outage = outage_of(each(:down, :cut), east, 1s)
+  outcome = run_on(same_for_both(majority_of_majorities()), calm([outage]))
   expect outcome.waiting_clients == 0 and outcome.victories.size == 2
   expect outcome.victories[1].leader >= 3 and 1200ms < outcome.victories[1].at < 1700ms
   expect waits(outcome).last() == 24ms
 }
 
 test "with every server down, the run ends with its clients waiting" {
-  outage = Outage { kind: :down, servers: set_of_bits(511), from: 0s, until: none }
-  expect run_with(any_column(), any_row(), calm([outage]))
-    == Outcome { waiting_clients: 1, deadline: 12s }
+  outage = down(all_nine, 0s)
+  expect run_on(grid(), calm([outage])) == Outcome { waiting_clients: 1, deadline: 12s }
 }
 
 test "a leader that was down has to be elected again, and one that was cut off doesn't" {
   (kind, victories) = each((OutageKind.down, 2), (OutageKind.cut, 1))
-  outage = Outage { kind, servers: Set.of([0]), from: 500ms, until: 520ms }
-  outcome = run_with(any_column(), any_row(), calm([outage]))
+  outage = outage_of(kind, [0], 500ms, 520ms)
+  outcome = run_on(grid(), calm([outage]))
   expect outcome.victories.size == victories and outcome.waiting_clients == 0
 }
 
 test "an outage loses a message that's on its way" {
   // The request reaches the annex at 10 ms and its reply is back at 20. A retry leaves at 40.
   (kind, from) = each((OutageKind.down, 5ms), (OutageKind.cut, 15ms))
-  outage = Outage { kind, servers: Set.of([6]), from, until: from + 10ms }
-  formula = all_of(servers([0, 6]))
-  expect run_with(formula, formula, calm([outage])).victories == [Victory { leader: 0, at: 60ms }]
+  outage = outage_of(kind, [6], from, from + 10ms)
+  cluster = same_for_both(all_of(servers([0, 6])))
+  expect run_on(cluster, calm([outage])).victories == [Victory { leader: 0, at: 60ms }]
 }
 
 test "a run stalls once a command has waited 200 heartbeat periods past the end" {
@@ -85,28 +97,22 @@ test "a run stalls once a command has waited 200 heartbeat periods past the end"
   // The first outage sets the end, and the second is too long to count. The write's row is back at
   // this time, and a retry takes at most 100 ms to find it.
   (until, waiting_clients) = each((1h + 11850ms, 0), (1h + 12s, 1))
-  scenario = calm([
-    Outage { kind: :down, servers: set_of_bits(511), from: 1s, until: 1h + 2s },
-    Outage { kind: :down, servers: Set.of([1]), from: 1s, until },
-  ])
-  expect run_with(any_of(row(0)), all_of(row(0)), scenario).waiting_clients == waiting_clients
+  scenario = calm([down(all_nine, 1s, 1h + 2s), down([1], 1s, until)])
+  expect run_on(east_alone(), scenario).waiting_clients == waiting_clients
 }
 
 test "a stalled run goes on up to its deadline, which only an outage within the hour puts off" {
   (until, deadline) = each((1500ms, 12s), (5s, 15s), (1h + 2s + 1us, 12s))
-  scenario = calm([
-    Outage { kind: each(:down, :cut), servers: Set.of([8]), from: 1s, until },
-    Outage { kind: :down, servers: Set.of([1]), from: 1s, until: none },
-  ])
-  var simulation = simulation_with(any_of(row(0)), all_of(row(0)), scenario)
+  scenario = calm([outage_of(each(:down, :cut), [8], 1s, until), down([1], 1s)])
+  var simulation = start_on(east_alone(), scenario)
   simulation.run_to_end()
   expect simulation.outcome.waiting_clients == 1 and simulation.outcome.deadline == deadline
   expect deadline - 50ms <= simulation.now < deadline
 }
 
 test "a run finishes as soon as its clients do, even in an outage" {
-  outage = Outage { kind: :down, servers: Set.of([8]), from: 1s, until: 1h }
-  var simulation = simulation_with(any_column(), any_row(), calm([outage]))
+  outage = down([8], 1s, 1h)
+  var simulation = start_on(grid(), calm([outage]))
   simulation.run_to_end()
   expect simulation.outcome.waiting_clients == 0 and simulation.now < 2001ms
 }
@@ -114,11 +120,11 @@ test "a run finishes as soon as its clients do, even in an outage" {
 test "no command is offered once the time is up" {
   // The election takes 20 ms, the commit 0.4 ms, and the pause 10 ms.
   (length, commits) = each((30400us, 1), (30401us, 2))
-  expect run_with(any_column(), any_row(), Scenario { ..calm(), length }).commits.size == commits
+  expect run_on(grid(), Scenario { ..calm(), length }).commits.size == commits
 }
 
 test "a heartbeat period is 50 ms, or twice the longest round trip" {
-  var cluster = cluster_with(any_column(), any_row())
+  var cluster = grid()
   expect heartbeat_period(cluster) == 50ms
 
   for rooms in [(0, 2), (2, 0)] { cluster.round_trips[rooms] = 26ms }
@@ -141,14 +147,14 @@ fn Simulation.run_until(edit self, end: Duration) -> List<Envelope> {
   delivered
 }
 
-fn simulation_with(election: Formula, write: Formula, scenario: Scenario) -> Simulation {
-  Simulation(cluster_with(election, write), overlap.check(election, write), scenario)
+fn start_on(cluster: Cluster, scenario: Scenario) -> Simulation {
+  Simulation(cluster, quorums_of(cluster), scenario)
 }
 
 test "a repeated request is answered twice, and each answer arrives twice" {
   (repeats, copies) = each((0.0, 1), (100.0, 2))
   scenario = Scenario { ..calm(), length: 1ms, conditions: Conditions { repeats } }
-  var simulation = simulation_with(all_of(servers([0, 1])), all_of(servers([0, 1])), scenario)
+  var simulation = start_on(same_for_both(all_of(servers([0, 1]))), scenario)
   delivered = simulation.run_until(3s)
   expect delivered.count(mail => mail.to == 1 and mail.message is :propose(_)) == copies
   expect delivered.count(mail => mail.from == 1 and mail.message is :accepted(_)) == copies * copies
@@ -156,11 +162,11 @@ test "a repeated request is answered twice, and each answer arrives twice" {
 }
 
 test "repeats from four servers never stand in for a fifth" {
-  majority = majority_of(first_servers(9))
+  majority = same_for_both(majority_of(first_servers(9)))
   from = each(0s, 500ms)
-  outage = Outage { kind: :down, servers: Set.of([4, 5, 6, 7, 8]), from, until: none }
+  outage = down([4, 5, 6, 7, 8], from)
   conditions = Conditions { repeats: 100.0, jitter: 0.0, outages: [outage] }
-  outcome = run_with(majority, majority, Scenario { ..calm(), conditions })
+  outcome = run_on(majority, Scenario { ..calm(), conditions })
   expect outcome.victories.size == if from == 0s { 0 } else { 1 }
 
   // The last acceptance from the west takes 2 ms to arrive.
@@ -182,7 +188,7 @@ fn panic_in_rest_of(simulation: Simulation) -> Text? {
 
 // No real node can be made to disagree, so this changes the record of the leader's log instead.
 test "a run stops if a server's log differs from the first one, in any place" {
-  var simulation = simulation_with(any_column(), any_row(), calm())
+  var simulation = start_on(grid(), calm())
   _ = simulation.run_until(50ms)
   expect simulation.system.nodes[0].log.commands == [0, 1, 2]
     and simulation.system.nodes[8].log.commands == []
@@ -193,7 +199,7 @@ test "a run stops if a server's log differs from the first one, in any place" {
 }
 
 test "a run stops if a log has a command that no client offered" {
-  var simulation = simulation_with(any_column(), any_row(), calm())
+  var simulation = start_on(grid(), calm())
   _ = simulation.run_until(50ms)
   simulation.step(0, :submit(99))
   expect panic_in_rest_of(simulation) == "a log has a command that nobody awaits"
@@ -201,26 +207,41 @@ test "a run stops if a log has a command that no client offered" {
 
 // With a heartbeat period of 0, a follower's next poll is due as soon as it has started one.
 test "a run stops if a node's timer doesn't move on" {
-  var simulation = simulation_with(:server(0), :server(0), calm())
-  quorums = overlap.check(any_column(), any_row())
+  var simulation = start_on(same_for_both(:server(0)), calm())
+  quorums = quorums_of(grid())
   simulation.system = System(quorums, List.filled(9, List.filled(9, 1ms)), 0s, 1)
   simulation.events = Heap()
   simulation.step(1, :tick)
   expect panic_in_rest_of(simulation) == "a node's timer hasn't moved on"
 }
 
-// Every quorum is e1 and w1, so the election and each write take 4 ms.
-fn pair_with(scenario: Scenario) -> Simulation {
-  simulation_with(all_of(servers([0, 3])), all_of(servers([0, 3])), scenario)
+fn outage_of(
+  kind: OutageKind,
+  victims: [Server],
+  from: Duration,
+  until: Duration? = none,
+) -> Outage {
+  Outage { kind, servers: Set.of(victims), from, until }
 }
 
-fn down(server: Server, from: Duration, until: Duration?) -> Outage {
-  Outage { kind: :down, servers: Set.of([server]), from, until }
+fn down(victims: [Server], from: Duration, until: Duration? = none) -> Outage {
+  outage_of(:down, victims, from, until)
 }
+
+fn cut(victims: [Server], from: Duration, until: Duration? = none) -> Outage {
+  outage_of(:cut, victims, from, until)
+}
+
+fn random_kind(edit rng: random.Rng) -> OutageKind {
+  if rng.chance(0.5) { :down } else { :cut }
+}
+
+// Any of the nine servers, from none to all.
+fn random_servers(edit rng: random.Rng) -> List<Server> { set_of_bits(rng.below(1 << 9)).keys() }
 
 test "a commit at the last moment is in time, and one just after it isn't" {
   (timeout, commits) = each((8ms, 1), (7999us, 0))
-  var simulation = pair_with(Scenario { ..calm(), length: 1ms, timeout })
+  var simulation = start_on(pair(), Scenario { ..calm(), length: 1ms, timeout })
   simulation.run_to_end()
   expect simulation.outcome.commits.size == commits
   expect simulation.outcome.timeouts.size == 1 - commits
@@ -229,7 +250,7 @@ test "a commit at the last moment is in time, and one just after it isn't" {
 
 test "a new leader isn't offered a command that has timed out, and doesn't restart the clock" {
   // The election ends at 532 ms, and the write of the third command ends at 536 ms.
-  var simulation = pair_with(Scenario { ..calm([down(3, 0s, 500ms)]), timeout: 171ms })
+  var simulation = start_on(pair(), Scenario { ..calm([down([3], 0s, 500ms)]), timeout: 171ms })
   _ = simulation.run_until(550ms)
   expect simulation.outcome.victories == [Victory { leader: 0, at: 532ms }]
   expect simulation.outcome.timeouts.map(timeout => timeout.at) == [171ms, 352ms, 533ms]
@@ -241,8 +262,8 @@ test "a new leader isn't offered a command that has timed out, and doesn't resta
 
 test "a command that reaches the log after it timed out isn't counted again" {
   // w1 accepts command 1 at 20 ms, and then e1 stops or is cut off before it hears of that.
-  outage = Outage { kind: each(:down, :cut), servers: Set.of([0]), from: 21ms, until: 200ms }
-  var simulation = pair_with(Scenario { ..calm([outage]), length: 20ms, timeout: 100ms })
+  outage = outage_of(each(:down, :cut), [0], 21ms, 200ms)
+  var simulation = start_on(pair(), Scenario { ..calm([outage]), length: 20ms, timeout: 100ms })
   simulation.run_to_end()
   outcome = copy simulation.outcome
   expect outcome.commits.size == 1 and outcome.write_messages == 2 and outcome.waiting_clients == 0
@@ -255,7 +276,7 @@ test "a command that reaches the log after it timed out isn't counted again" {
 
 test "a command that would time out just at the deadline is still waiting" {
   (timeout, waiting_clients) = each((12s - 1us, 0), (12s, 1))
-  var simulation = pair_with(Scenario { ..calm([down(3, 0s, none)]), timeout })
+  var simulation = start_on(pair(), Scenario { ..calm([down([3], 0s)]), timeout })
   simulation.run_to_end()
   expect simulation.outcome.waiting_clients == waiting_clients
   expect simulation.outcome.timeouts.size == 1 - waiting_clients
@@ -264,9 +285,9 @@ test "a command that would time out just at the deadline is still waiting" {
 
 test "an outage that's twice as long costs clients that time out at most twice the messages" {
   messages = [3s, 6s].map(length => {
-    outage = Outage { kind: :down, servers: Set.of([1, 3, 6]), from: 1s, until: 1s + length }
+    outage = down([1, 3, 6], 1s, 1s + length)
     scenario = Scenario { ..calm([outage]), length: 2s + length, clients: 3, timeout: 100ms }
-    outcome = run_with(dual(any_row()), any_row(), scenario)
+    outcome = run_on(cluster_with(dual(any_row()), any_row()), scenario)
     expect outcome.commits.last() is some(last) and last.at > 1s + length
     outcome.write_messages
   })
@@ -284,8 +305,8 @@ fn Simulation.proposers_of(self, command: Int) -> List<Server> {
 
 test "a server that wins after a higher ballot has won gets no commands" {
   // The east is cut off, and e1's first campaign can't win there until e2 is back.
-  cut = Outage { kind: :cut, servers: Set.of([0, 1, 2]), from: 0s, until: none }
-  var simulation = simulation_with(any_row(), any_column(), calm([cut, down(1, 0s, 1s)]))
+  scenario = calm([cut(east, 0s), down([1], 0s, 1s)])
+  var simulation = start_on(cluster_with(any_row(), any_column()), scenario)
   _ = simulation.run_until(2s)
   [first, late] = simulation.outcome.victories else panic("each side of the cut elects one")
   expect late.leader == 0 and simulation.proposers_of(0) == [first.leader]
@@ -296,12 +317,9 @@ fn storm(edit rng: random.Rng) -> Conditions {
   var outages = List<Outage>()
   for _ in 0..rng.below(10) {
     from = 1ms * rng.below(2000)
-    outages.push(Outage {
-      kind: if rng.chance(0.5) { :down } else { :cut },
-      servers: set_of_bits(rng.below(512)),
-      from,
-      until: from + 1ms * rng.between(1, 1000),
-    })
+    kind = random_kind(edit rng)
+    victims = random_servers(edit rng)
+    outages.push(outage_of(kind, victims, from, until: from + 1ms * rng.between(1, 1000)))
   }
 
   Conditions { loss: rng.float() * 25.0, repeats: rng.float() * 50.0, jitter: 100.0, outages }
@@ -311,8 +329,7 @@ fn storm(edit rng: random.Rng) -> Conditions {
 test "after any storm, on any shape of quorum, every log has every command once" (seed: u64) {
   set_time_limit(120s)
   var rng = random.new(seed)
-  election = random_formula(edit rng, 9, 3)
-  write = dual(election)
+  cluster = cluster_with_random_formulas(edit rng)
   scenario = Scenario {
     first_leader: rng.below(9),
     length: 3s,
@@ -322,7 +339,7 @@ test "after any storm, on any shape of quorum, every log has every command once"
     seed,
   }
 
-  var simulation = simulation_with(election, write, scenario)
+  var simulation = start_on(cluster, scenario)
   simulation.run_to_end()
   expect simulation.outcome.waiting_clients == 0
 
@@ -341,13 +358,13 @@ test "several clients' commands all commit after outages that are long enough to
 ) {
   set_time_limit(120s)
   var rng = random.new(seed)
-  election = random_formula(edit rng, 9, 3)
+  cluster = cluster_with_random_formulas(edit rng)
   var scenario = Scenario { ..calm(), clients: 3, pause: 100ms, conditions: storm(edit rng), seed }
   for edit outage in scenario.conditions.outages {
     outage.until = outage.from + 1ms * rng.between(1000, 5000)
   }
 
-  expect run_with(election, dual(election), scenario).waiting_clients == 0
+  expect run_on(cluster, scenario).waiting_clients == 0
 }
 
 test "an opening campaign that never won unseats nobody, whoever is cut off with it" (seed: u32) {
@@ -356,18 +373,18 @@ test "an opening campaign that never won unseats nobody, whoever is cut off with
 
   // Draws cuts until one keeps the first leader from winning, and lets another server win.
   loop {
-    election = random_formula(edit rng, 9, 3)
+    cluster = cluster_with_random_formulas(edit rng)
     from = if rng.chance(0.5) { 0s } else { 1us * rng.below(24_000) }
-    cut = Outage { kind: :cut, servers: set_of_bits(rng.below(512)), from, until: 2s }
+    outage = cut(random_servers(edit rng), from, until: 2s)
     scenario = Scenario {
-      ..calm([cut]),
+      ..calm([outage]),
       first_leader: rng.below(9),
       length: 4s,
       pause: 100ms,
       seed,
     }
 
-    var simulation = simulation_with(election, dual(election), scenario)
+    var simulation = start_on(cluster, scenario)
     simulation.run_before(2s)
     winners = simulation.outcome.victories.map(victory => victory.leader)
     if winners.has(scenario.first_leader) { continue }
@@ -383,8 +400,7 @@ test "an opening campaign that never won unseats nobody, whoever is cut off with
 test "a run outlasts all outages that end within an hour after its time is up" (seed: u32) {
   set_time_limit(120s)
   var rng = random.new(seed)
-  election = random_formula(edit rng, 9, 3)
-  var cluster = cluster_with(election, dual(election))
+  var cluster = cluster_with_random_formulas(edit rng)
 
   // A heartbeat period of 4 s makes an hour quick to simulate.
   for rooms in [(1, 2), (2, 1)] { cluster.round_trips[rooms] = 2s }
@@ -394,19 +410,19 @@ test "a run outlasts all outages that end within an hour after its time is up" (
     outage.until = scenario.length + if rng.chance(0.1) { 1h } else { 1s * rng.below(3600) }
   }
 
-  expect run(cluster, overlap.check(cluster.election, cluster.write), scenario).waiting_clients == 0
+  expect run_on(cluster, scenario).waiting_clients == 0
 }
 
 test "in any storm, commit times cover all of each client's time but its pauses" (seed: u32) {
   set_time_limit(120s)
   var rng = random.new(seed)
-  election = random_formula(edit rng, 9, 3)
+  cluster = cluster_with_random_formulas(edit rng)
   var scenario = Scenario { ..calm(), clients: 1 + rng.below(3), conditions: storm(edit rng), seed }
   for edit outage in scenario.conditions.outages {
     if rng.chance(0.3) { outage.from = 0s }
   }
 
-  commits = run_with(election, dual(election), scenario).commits
+  commits = run_on(cluster, scenario).commits
   ends_of_pauses = commits.map(commit => commit.at + scenario.pause)
   expect commits.map(commit => commit.offered_at).sorted()
     == List.filled(scenario.clients, 0s) + ends_of_pauses.filter(end => end < scenario.length)
@@ -437,10 +453,10 @@ test "in any storm, each command is counted once, and no client waits past its t
 ) {
   set_time_limit(120s)
   var rng = random.new(seed)
-  election = random_formula(edit rng, 9, 3)
+  cluster = cluster_with_random_formulas(edit rng)
   scenario = impatient(edit rng)
   timeout = scenario.timeout else panic("these clients have one")
-  var simulation = simulation_with(election, dual(election), scenario)
+  var simulation = start_on(cluster, scenario)
   simulation.run_to_end()
   outcome = simulation.outcome
 
@@ -466,8 +482,8 @@ test "in any storm, a command that times out before it's proposed stays out of t
 ) {
   set_time_limit(120s)
   var rng = random.new(seed)
-  election = random_formula(edit rng, 9, 3)
-  var simulation = simulation_with(election, dual(election), impatient(edit rng))
+  cluster = cluster_with_random_formulas(edit rng)
+  var simulation = start_on(cluster, impatient(edit rng))
 
   // A command is proposed when it's offered to a leader that's up, or when one is elected.
   var proposed = Set<Int>()
@@ -495,8 +511,8 @@ test "in any storm, a new command goes to the leader, and to none that's been re
 ) {
   set_time_limit(120s)
   var rng = random.new(seed)
-  election = random_formula(edit rng, 9, 3)
-  var simulation = simulation_with(election, dual(election), impatient(edit rng))
+  cluster = cluster_with_random_formulas(edit rng)
+  var simulation = start_on(cluster, impatient(edit rng))
 
   // A leader has been replaced once a higher ballot has won, even if that one's owner is now gone.
   var highest_won = no_ballot
@@ -518,23 +534,29 @@ test "in any storm, a new command goes to the leader, and to none that's been re
 test "in any storm, a timeout that's just long enough changes nothing" (seed: u32) {
   set_time_limit(120s)
   var rng = random.new(seed)
-  election = random_formula(edit rng, 9, 3)
+  cluster = cluster_with_random_formulas(edit rng)
   patient = Scenario { ..impatient(edit rng), timeout: none }
-  var simulation = simulation_with(election, dual(election), patient)
+  var simulation = start_on(cluster, patient)
   simulation.run_to_end()
   outcome = simulation.outcome
 
   stalls = simulation.waiting.map((_, offered_at) => outcome.deadline - offered_at)
   longest = (waits(outcome) + stalls).max() else panic("a command was offered")
-  expect run_with(election, dual(election), Scenario { ..patient, timeout: max(longest, 1us) })
-    == outcome
+  expect run_on(cluster, Scenario { ..patient, timeout: max(longest, 1us) }) == outcome
+}
+
+const all_but_a3: List<Server> = [0, 1, 2, 3, 4, 5, 6, 7]
+
+// No formula names a3, so it can lead whichever quorum is lost.
+fn cluster_without_a3(edit rng: random.Rng) -> Cluster {
+  cluster_with_random_formulas(edit rng, all_but_a3.size)
 }
 
 // A random quorum of a formula that leaves out a3, with no server to spare.
-fn random_quorum(edit rng: random.Rng, formula: Formula) -> Set<Server> {
-  var order: List<Server> = [0, 1, 2, 3, 4, 5, 6, 7]
+fn random_quorum(edit rng: random.Rng, formula: Formula) -> List<Server> {
+  var order = copy all_but_a3
   rng.shuffle(edit order)
-  formula.trim(Set.of(order), order)
+  formula.trim(Set.of(order), order).keys()
 }
 
 // a3 leads, and clients that time out keep it supplied with commands.
@@ -553,13 +575,13 @@ fn busy(edit rng: random.Rng, outages: [Outage]) -> Scenario {
 test "late in any outage, only new commands and each leader's oldest cost messages" (seed: u32) {
   set_time_limit(120s)
   var rng = random.new(seed)
-  election = random_formula(edit rng, 8, 3)
+  cluster = cluster_without_a3(edit rng)
 
   // Every write quorum needs one of these servers.
-  servers = random_quorum(edit rng, election)
-  kind: OutageKind = if rng.chance(0.5) { :down } else { :cut }
-  scenario = busy(edit rng, [Outage { kind, servers, from: 500ms, until: none }])
-  var simulation = simulation_with(election, dual(election), scenario)
+  blockers = random_quorum(edit rng, cluster.election)
+  outage = outage_of(random_kind(edit rng), blockers, 500ms)
+  scenario = busy(edit rng, [outage])
+  var simulation = start_on(cluster, scenario)
   simulation.run_before(3s)
   (messages, commands) = (simulation.write_messages, simulation.command_count)
   simulation.run_before(4s)
@@ -573,18 +595,19 @@ test "late in any outage, only new commands and each leader's oldest cost messag
 test "within five heartbeat periods of being able to write, a leader catches up" (seed: u32) {
   set_time_limit(120s)
   var rng = random.new(seed)
-  election = random_formula(edit rng, 8, 3)
+  cluster = cluster_without_a3(edit rng)
   until = 1ms * rng.between(600, 4000)
-  blockers = random_quorum(edit rng, election)
-  var outages: List<Outage> = [Outage { kind: :down, servers: blockers, from: 500ms, until }]
+  blockers = random_quorum(edit rng, cluster.election)
+  var outages: List<Outage> = [down(blockers, 500ms, until)]
 
   // All but one write quorum stop for good: with those, or so late that the leader may not notice.
   stop_late = rng.chance(0.5)
-  for server in set_of_bits(255).difference(random_quorum(edit rng, dual(election))) {
-    outages.push(down(server, if stop_late { until - 1ms * rng.below(500) } else { 500ms }, none))
+  survivors = random_quorum(edit rng, cluster.write)
+  for server in all_but_a3.filter(server => not survivors.has(server)) {
+    outages.push(down([server], if stop_late { until - 1ms * rng.below(500) } else { 500ms }))
   }
 
-  var simulation = simulation_with(election, dual(election), busy(edit rng, outages))
+  var simulation = start_on(cluster, busy(edit rng, outages))
   simulation.run_before(until)
   (commits, commands) = (simulation.outcome.commits.size, simulation.command_count)
   simulation.run_before(until + 50ms * 5)
@@ -605,17 +628,17 @@ test "whoever stops, a run counts just the messages that were sent up to its las
 ) {
   set_time_limit(120s)
   var rng = random.new(seed)
-  election = random_formula(edit rng, 9, 3)
+  cluster = cluster_with_random_formulas(edit rng)
   var outages = storm(edit rng).outages.filter(outage => outage.kind == :down)
   for edit outage in outages {
     if rng.chance(0.5) { outage.until = none }
   }
 
   scenario = Scenario { ..calm(outages), clients: 1 + rng.below(3), pause: 50ms, seed }
-  outcome = run_with(election, dual(election), scenario)
+  outcome = run_on(cluster, scenario)
 
   // Nothing is cut or lost, so each message that was sent has arrived or is on its way.
-  var replay = simulation_with(election, dual(election), scenario), arrived = 0
+  var replay = start_on(cluster, scenario), arrived = 0
   while replay.outcome.commits.size < outcome.commits.size {
     if is_write_between_servers(replay.run_next()) { arrived += 1 }
   }
@@ -627,8 +650,7 @@ test "whoever stops, a run counts just the messages that were sent up to its las
 // A trial lasts a fixed number of heartbeat periods, so this bounds the time that a report takes.
 test "nine servers need at most 1,000 events a heartbeat period, at any distances" (seed: u32) {
   var rng = random.new(seed)
-  election = random_formula(edit rng, 9, 3)
-  var cluster = cluster_with(election, dual(election))
+  var cluster = cluster_with_random_formulas(edit rng)
   for room in 0..3 {
     for other in 0..=room {
       time = 1us * 10.pow(rng.below(14))  // up to 116 days
@@ -638,16 +660,13 @@ test "nine servers need at most 1,000 events a heartbeat period, at any distance
   }
 
   beat = heartbeat_period(cluster)
-  outage = Outage {
-    kind: if rng.chance(0.5) { :down } else { :cut },
-    servers: set_of_bits(rng.below(511)),
-    from: beat * rng.below(5),
-    until: none,
-  }
+  kind = random_kind(edit rng)
+  any_but_all_nine = set_of_bits(rng.below((1 << 9) - 1)).keys()
+  outage = outage_of(kind, any_but_all_nine, from: beat * rng.below(5))
 
   beats = 20
   scenario = Scenario { ..calm([outage]), length: beat * beats, pause: beat }
-  var simulation = Simulation(cluster, overlap.check(cluster.election, cluster.write), scenario)
+  var simulation = start_on(cluster, scenario)
   while simulation.now < scenario.length {
     _ = simulation.run_next()
     expect simulation.event_count <= 1000 * beats
@@ -657,15 +676,14 @@ test "nine servers need at most 1,000 events a heartbeat period, at any distance
 test "runs that share their beginning end just as separate runs do" (seed: u32) {
   set_time_limit(120s)
   var rng = random.new(seed)
-  election = random_formula(edit rng, 9, 3)
-  cluster = cluster_with(election, dual(election))
-  quorums = overlap.check(cluster.election, cluster.write)
+  cluster = cluster_with_random_formulas(edit rng)
+  quorums = quorums_of(cluster)
   scenario = Scenario { ..calm(), pause: 100ms, conditions: storm(edit rng), seed }
-  failures = List.filled_by(3, _ => set_of_bits(rng.below(512)))
+  failures = List.filled_by(3, _ => Set.of(random_servers(edit rng)))
   from = 1ms * rng.between(1, 2500)
   expect run_each_failure(cluster, quorums, scenario, failures, from) == failures.map(servers => {
     var separate = copy scenario
-    separate.conditions.outages.push(Outage { kind: :down, servers, from, until: none })
+    separate.conditions.outages.push(down(servers.keys(), from))
     run(cluster, quorums, separate)
   })
 }
@@ -673,7 +691,7 @@ test "runs that share their beginning end just as separate runs do" (seed: u32) 
 test "a seed repeats a run" {
   var rng = random.new(5)
   scenario = Scenario { ..calm(), conditions: storm(edit rng) }
-  outcome = run_with(any_column(), any_row(), scenario)
-  expect run_with(any_column(), any_row(), scenario) == outcome
-  expect run_with(any_column(), any_row(), Scenario { ..scenario, seed: 2 }) != outcome
+  outcome = run_on(grid(), scenario)
+  expect run_on(grid(), scenario) == outcome
+  expect run_on(grid(), Scenario { ..scenario, seed: 2 }) != outcome
 }

@@ -1,16 +1,14 @@
 import random
 import ./cluster_file
-import ./formula { dual }
 import ./overlap
 import ./room_failures { impact }
-import ./shapes { cluster_with, random_formula }
+import ./shapes { cluster_with_random_formulas }
 import ./simulation { Commit }
 
 test "a simulated failure stalls just when the formulas say that it will" (seed: u32) {
   set_time_limit(120s)
   var rng = random.new(seed)
-  election = random_formula(edit rng, 9, 3)
-  cluster = cluster_with(election, dual(election))
+  cluster = cluster_with_random_formulas(edit rng)
   quorums = overlap.check(cluster.election, cluster.write)
   failed = room_failures.combinations(3, 3)[rng.below(7)]
   leader = rng.below(9)
