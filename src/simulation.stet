@@ -9,13 +9,9 @@ import ./node { Envelope }
 import ./overlap { Quorums }
 import ./paxos { Ballot }
 
+part simulation/clients, simulation/ending, simulation/leaders, simulation/logs, simulation/messages
+
 const min_heartbeat_period = 50ms
-
-// A run waits for an outage that ends up to this long after the clients' time is up.
-const max_wait_for_outage = 1h
-
-// After that time and those outages, commands have this many heartbeat periods to commit.
-const beats_of_grace = 200
 
 pub type Span = Duration where it > 0s, "must be above 0"
 pub type ClientCount = Int where it >= 1, "must be at least 1"
@@ -133,28 +129,6 @@ pub fn heartbeat_period(cluster: Cluster) -> Duration {
   period
 }
 
-// When a run gives up on the commands that are still waiting.
-fn Scenario.deadline(self, beat: Duration) -> Duration {
-  // It's 200 beats after the latest of `length` and the ends that are within an hour after that.
-  claim result >= @length + beat * 200
-  claim every outage in @conditions.outages {
-    if outage.until is some(until) and until - @length <= 1h { result >= until + beat * 200 }
-  }
-
-  claim result == @length + beat * 200 or any outage in @conditions.outages {
-    outage.until is some(until) and until - @length <= 1h and result == until + beat * 200
-  }
-
-  var latest: Duration = @length
-  for outage in @conditions.outages {
-    if outage.until is some(until) and until <= @length + max_wait_for_outage {
-      latest = max(latest, until)
-    }
-  }
-
-  latest + beat * beats_of_grace
-}
-
 pub fn run(cluster: Cluster, quorums: Quorums, scenario: Scenario) -> Outcome {
   claim keeps_to_timeout(result, scenario.timeout)
 
@@ -210,26 +184,6 @@ fn Simulation.new(cluster: Cluster, quorums: Quorums, scenario: Scenario) -> Sim
   simulation
 }
 
-fn Simulation.start_clients(edit self) {
-  for _ in 0..@scenario.clients { @schedule(@now, :offer) }
-}
-
-fn Simulation.run_to_end(edit self) { @run_before(@outcome.deadline) }
-
-// Stops sooner if the clients finish, or if no event is left because every server is down for good.
-fn Simulation.run_before(edit self, end: Duration) {
-  require end <= @outcome.deadline
-
-  // A command is left waiting only if it isn't due to time out before the end.
-  claim if @outcome.waiting_clients > 0 and @scenario.timeout is some(timeout) {
-    every _, offered_at in @waiting { end <= offered_at + timeout }
-  }
-
-  while @outcome.waiting_clients > 0 and @events.peek() is some(next) and next.at < end {
-    @perform_next()
-  }
-}
-
 fn Simulation.schedule(edit self, at: Duration, take action: Action) {
   proved require is_possible(action, @system) and action is not :time_out(_)
 
@@ -267,22 +221,6 @@ fn Simulation.perform_next(edit self) {
   }
 }
 
-// Numbers a new command, and starts its client's clock.
-fn Simulation.start_command(edit self) -> Int {
-  command = @command_count
-  @command_count += 1
-  @waiting[command] = @now
-
-  // `schedule` can't be called yet, since the claims don't hold until this event is there.
-  if @scenario.timeout is some(timeout) {
-    event = Event { at: @now + timeout, number: @event_count, action: :time_out(command) }
-    @events.push(event, is_earlier)
-    @event_count += 1
-  }
-
-  command
-}
-
 // Lets a node act, unless it's down, and deals with all that comes of that.
 fn Simulation.step(edit self, server: Server, stimulus: Stimulus) {
   proved require @system.allows(stimulus)
@@ -300,62 +238,5 @@ fn Simulation.step(edit self, server: Server, stimulus: Stimulus) {
   if not (@alarms.get(server) is some(alarm) and alarm <= deadline) {
     @alarms[server] = deadline
     @schedule(deadline, :wake(server))
-  }
-}
-
-fn Simulation.send(edit self, envelope: Envelope) {
-  proved require @system.sent.has(envelope)
-
-  if envelope.from != envelope.to and envelope.message is :propose(_) | :accepted(_) {
-    @write_messages += 1
-  }
-
-  arrivals = @scenario.conditions.arrivals(@cluster, envelope.from, envelope.to, @now, edit @rng)
-  for at in arrivals { @schedule(at, :deliver(envelope)) }
-}
-
-fn Simulation.welcome_leader(edit self, leader: Server) {
-  if @scenario.client_start == :after_election and @outcome.victories.is_empty() {
-    @start_clients()
-  }
-
-  @outcome.victories.push(Victory { leader, at: @now })
-
-  // Election quorums needn't overlap, so a server can win when it's already been replaced.
-  ballot = @system.nodes[leader].proposer.ballot
-  if @highest_won is some(highest) and ballot < highest { return }
-  @highest_won = ballot
-  for command in @waiting.keys().sorted() { @system.act(leader, :submit(command), @now) }
-}
-
-// A command is committed when the first log takes it. Each other log is checked against that.
-fn Simulation.record_commits(edit self, server: Server, first_index: Size) {
-  for index in first_index..@system.nodes[server].log.commands.size {
-    command = @system.nodes[server].log.commands[index]
-    if @longest_log.get(index) is some(first) {
-      if first != command { panic("two servers' logs disagree") }
-      continue
-    }
-
-    @longest_log.push(command)
-
-    // A proposal can't be taken back, since a write quorum may have accepted it. So a log can still
-    // take a withdrawn command, but that's been counted already, and its client has gone on.
-    if @withdrawn.swap_remove(command) { continue }
-
-    offered_at = @waiting.swap_remove(command) else panic("a log has a command that nobody awaits")
-    @outcome.commits.push(Commit { command, offered_at, at: @now })
-    @outcome.write_messages = @write_messages
-    @rest_client()
-  }
-}
-
-// A client that's done with a command pauses, and then offers another unless its time is up.
-fn Simulation.rest_client(edit self) {
-  next_offer = @now + @scenario.pause
-  if next_offer < @scenario.length {
-    @schedule(next_offer, :offer)
-  } else {
-    @outcome.waiting_clients -= 1
   }
 }
