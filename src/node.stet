@@ -1,6 +1,7 @@
 // The rules that each server follows. A node has no clock or network of its own: it's told the
 // time, and leaves what it wants to send in its outbox.
 import random
+import ./backlog { Backlog, Write }
 import ./command_log { CommandLog }
 import ./contacts { Canvass, Peers }
 import ./formula { Server, satisfies }
@@ -17,10 +18,6 @@ const beats_before_poll = 5
 
 // A request that finds no quorum slows down to one try in this many heartbeat periods.
 const beats_of_backoff = 2
-
-// A leader takes it that it can't write once it has waited this many heartbeat periods without a
-// decision. That's long enough that lost messages alone seldom do it.
-const beats_before_shelving = 20
 
 pub type Message =
   | poll(started_at: Duration)  // asks whether the receiver has lost its leader too
@@ -44,42 +41,7 @@ type Poll { started_at: Duration, supporters: Set<Server> = Set(), canvass: Canv
 
 type Election { prepare: Prepare, canvass: Canvass }
 
-type Leadership {
-  next_slot: Slot,
-  next_heartbeat: Duration,
-  writes: Map<Slot, Write> = Map(),
-
-  // No write's deadline is earlier than this.
-  next_retry: Duration? = none,
-
-  // Since this time, it has had unfinished writes and none has been decided.
-  waiting_since: Duration = 0s,
-
-  // While it can't write, it keeps retrying only its oldest write, which the log is waiting for.
-  // Each other one stays here from when everyone has been asked until the next decision.
-  shelved: List<Write> = [],
-}
-
-type Write { proposal: Proposal, canvass: Canvass }
-
-fn Leadership.shelve(edit self, peers: Peers, oldest: Slot, now: Duration) {
-  due = @writes.filter_map((slot, write) => {
-    is_due = now >= write.canvass.deadline and peers.has_asked_everyone(write.canvass)
-    if is_due and slot > oldest { slot } else { none }
-  })
-
-  for slot in due {
-    @shelved.push(@writes.swap_remove(slot) else panic("it was just found"))
-  }
-}
-
-// Their deadlines have passed, so they're retried at once.
-fn Leadership.unshelve(edit self, now: Duration) {
-  for write in take replace(edit @shelved, []) {
-    @writes[write.proposal.slot] = write
-    @next_retry = now
-  }
-}
+type Leadership { next_slot: Slot, next_heartbeat: Duration, backlog: Backlog }
 
 pub type Node {
   pub readonly id: Server,
@@ -118,8 +80,7 @@ pub type Node {
     has_said(envelope.message, @acceptor, @proposer, @learner)
   }
   claim if @role is :leading(leadership) {
-    (every _, write in leadership.writes { @proposer.proposals.has(write.proposal) })
-      and every write in leadership.shelved { @proposer.proposals.has(write.proposal) }
+    every proposal in leadership.backlog.added { @proposer.proposals.has(proposal) }
   }
 
   // It leads only while it holds promises that satisfy the election formula.
@@ -286,49 +247,57 @@ pub fn Node.deadline(self) -> Duration {
     :polling(poll) => min(poll.canvass.deadline, @election_deadline)
     :electing(election) => election.canvass.deadline
     :leading(leadership) =>
-      min(leadership.next_heartbeat, leadership.next_retry else leadership.next_heartbeat)
+      min(leadership.next_heartbeat, leadership.backlog.next_retry else leadership.next_heartbeat)
   }
 }
 
 // Does whatever is due.
 pub fn Node.tick(edit self, now: Duration) {
   if @role is :following | :polling(_) and now >= @election_deadline { @start_poll(now) }
-  match edit @role {
+  match @role {
     :following => {}
-    :polling(poll) => if now >= poll.canvass.deadline {
-      @peers.widen(edit poll.canvass, @quorums.election, now)
-      @outbox.ask(poll.canvass, :poll(poll.started_at))
-    }
-    :electing(election) => if now >= election.canvass.deadline {
-      @peers.widen(edit election.canvass, @quorums.election, now)
-      @outbox.ask(election.canvass, :prepare(election.prepare))
-    }
-    :leading(leadership) => {
-      if now >= leadership.next_heartbeat {
-        leadership.next_heartbeat = now + @heartbeat_period
-        for server in 0..@size {
-          if server != @id { @outbox.send(server, :heartbeat(@proposer.ballot)) }
-        }
-      }
-
-      if now - leadership.waiting_since >= @heartbeat_period * beats_before_shelving {
-        leadership.shelve(@peers, @log.next_slot, now)
-      }
-
-      for _, edit write in leadership.writes {
-        invariant every _, other in leadership.writes { @proposer.proposals.has(other.proposal) }
-        invariant every envelope in @outbox.envelopes {
-          has_said(envelope.message, @acceptor, @proposer, @learner)
-        }
-
-        if now < write.canvass.deadline { continue }
-        @peers.widen(edit write.canvass, @quorums.write, now)
-        @outbox.ask(write.canvass, :propose(write.proposal))
-      }
-
-      leadership.next_retry = leadership.writes.map((_, write) => write.canvass.deadline).min()
+    :polling(_) => @retry_poll(now)
+    :electing(_) => @retry_election(now)
+    :leading(_) => {
+      @send_heartbeats(now)
+      @retry_writes(now)
     }
   }
+}
+
+fn Node.retry_poll(edit self, now: Duration) {
+  :polling(poll) = edit @role else panic("it's polling")
+  if now < poll.canvass.deadline { return }
+  @peers.widen(edit poll.canvass, @quorums.election, now)
+  @outbox.ask(poll.canvass, :poll(poll.started_at))
+}
+
+fn Node.retry_election(edit self, now: Duration) {
+  :electing(election) = edit @role else panic("it's campaigning")
+  if now < election.canvass.deadline { return }
+  @peers.widen(edit election.canvass, @quorums.election, now)
+  @outbox.ask(election.canvass, :prepare(election.prepare))
+}
+
+fn Node.send_heartbeats(edit self, now: Duration) {
+  :leading(leadership) = edit @role else panic("only a leader sends heartbeats")
+  if now < leadership.next_heartbeat { return }
+  leadership.next_heartbeat = now + @heartbeat_period
+  for server in 0..@size {
+    if server != @id { @outbox.send(server, :heartbeat(@proposer.ballot)) }
+  }
+}
+
+fn Node.retry_writes(edit self, now: Duration) {
+  :leading(leadership) = edit @role else panic("only a leader writes")
+  due = leadership.backlog.retry(edit @peers, @quorums.write, @log.next_slot, now)
+  for slot in due { @resend(slot) }
+}
+
+fn Node.resend(edit self, slot: Slot) {
+  :leading(leadership) = edit @role else panic("only a leader writes")
+  write = leadership.backlog.active.get(slot) else panic("only an active write is retried")
+  @outbox.ask(write.canvass, :propose(write.proposal))
 }
 
 fn Node.refuse(edit self, server: Server) { @outbox.send(server, :outbid(@highest_ballot)) }
@@ -399,7 +368,8 @@ fn Node.lead(edit self, now: Duration) {
 
   first_slot = @proposer.first_slot
   next_slot = if @proposer.latest.keys().max() is some(last) { last + 1 } else { first_slot }
-  @role = :leading(Leadership { next_slot, next_heartbeat: now })
+  @role =
+    :leading(Leadership { next_slot, next_heartbeat: now, backlog: Backlog(@heartbeat_period) })
   for slot in first_slot..next_slot {
     if not @learner.decided.has(slot) { @write(slot, :no_op, now) }
   }
@@ -410,20 +380,17 @@ fn Node.write(edit self, slot: Slot, entry: Entry, now: Duration) {
   proposal = @proposer.propose(slot, entry) else panic("a leader is elected for its slots")
   canvass = @peers.canvass(@quorums.write, now)
   @outbox.ask(canvass, :propose(proposal))
-  leadership.next_retry = min(leadership.next_retry else canvass.deadline, canvass.deadline)
-  if leadership.writes.is_empty() { leadership.waiting_since = now }
-  leadership.writes[slot] = Write { proposal, canvass }
+  leadership.backlog.add(Write { proposal, canvass }, now)
 }
 
 fn Node.count_acceptance(edit self, acceptance: Acceptance, now: Duration) {
   proved require @heard.has(:accepted(acceptance))
 
   :leading(leadership) = edit @role else return
-  slot = acceptance.proposal.slot
-  edit write = leadership.writes.get(slot) else return
-  if acceptance.proposal != write.proposal { return }
-  write.canvass.note_reply(acceptance.from)
+  is_awaited = leadership.backlog.note_reply(acceptance)
+  if not is_awaited { return }
   @learner.count(acceptance)
+  slot = acceptance.proposal.slot
   if @learner.decided.has(slot) { @finish(slot, now) }
 }
 
@@ -438,10 +405,6 @@ fn Node.send_decisions(edit self, to: Server, first_slot: Slot) {
 
 // Stops writing to a slot that's been decided, and commits all that has no gap before it.
 fn Node.finish(edit self, slot: Slot, now: Duration) {
-  if edit @role is :leading(leadership) and leadership.writes.swap_remove(slot) is not none {
-    leadership.waiting_since = now
-    leadership.unshelve(now)
-  }
-
+  if edit @role is :leading(leadership) { leadership.backlog.note_decision(slot, now) }
   while @learner.decided.get(@log.next_slot) is some(proposal) { @log.apply(proposal.entry) }
 }
