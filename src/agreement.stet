@@ -29,7 +29,7 @@ pub type System {
   }
 
 // All that can happen to a node.
-pub type Stimulus = campaign | submit(Int) | receive(Envelope) | tick | restart
+pub type Stimulus = opening_campaign | submit(Int) | receive(Envelope) | tick | restart
 
 // `round_trips` has the time from each server to each one and back.
 pub fn System.new(
@@ -55,7 +55,7 @@ pub fn System.act(edit self, server: Server, stimulus: Stimulus, now: Duration) 
 
   spec before = @nodes
   match stimulus {
-    :campaign => @nodes[server].campaign(now)
+    :opening_campaign => @nodes[server].campaign(:opening, now)
     :submit(command) => @nodes[server].submit(command, now)
     :receive(envelope) => {
       proof is_safe_to_receive(self, server, envelope.message)

@@ -14,7 +14,7 @@ fn System.settle(edit self, among: [Server]) {
 }
 
 fn System.lead(edit self, server: Server, command: Int, among: [Server]) {
-  steps: List<Stimulus> = [:campaign, :submit(command), :tick]
+  steps: List<Stimulus> = [:opening_campaign, :submit(command), :tick]
   for stimulus in steps {
     @act(server, stimulus, 0s)
     @settle(among)

@@ -7,8 +7,8 @@ import ./contacts { Canvass, Peers }
 import ./formula { Server, satisfies }
 import ./overlap { Quorums }
 import ./paxos {
-  Acceptance, Acceptor, Ballot, Decision, Entry, Learner, Prepare, Promise, Proposal, Proposer,
-  Slot, no_ballot,
+  Acceptance, Acceptor, Ballot, CampaignKind, Decision, Entry, Learner, Prepare, Promise, Proposal,
+  Proposer, Slot, no_ballot,
 }
 
 // These count heartbeat periods. A server that hasn't heard from a leader for the first will
@@ -35,8 +35,9 @@ pub data Envelope { from: Server, to: Server, message: Message }
 
 type Role = following | polling(Poll) | electing(Election) | leading(Leadership)
 
-// A server campaigns only once an election quorum agrees that the leader is gone. Otherwise it
-// could depose a leader that can still write, at a time when no new one can be elected.
+// Apart from the opening campaign, a server campaigns only once an election quorum agrees that the
+// leader is gone. Otherwise it could depose a leader that can still write, at a time when no new
+// one can be elected.
 type Poll { started_at: Duration, supporters: Set<Server> = Set(), canvass: Canvass }
 
 type Election { prepare: Prepare, canvass: Canvass }
@@ -188,8 +189,8 @@ pub fn Node.take_outbox(edit self) -> List<Envelope> {
 }
 
 // Asks an election quorum to make this server the leader.
-pub fn Node.campaign(edit self, now: Duration, has_support: Bool = false) {
-  prepare = @proposer.campaign(@highest_ballot, @log.next_slot, has_support)
+pub fn Node.campaign(edit self, kind: CampaignKind, now: Duration) {
+  prepare = @proposer.campaign(kind, @highest_ballot, @log.next_slot)
   @highest_ballot = prepare.ballot
   canvass = @peers.canvass(@quorums.election, now)
   @outbox.ask(canvass, :prepare(prepare))
@@ -349,7 +350,7 @@ fn Node.count_support(edit self, from: Server, started_at: Duration, now: Durati
   if started_at != poll.started_at { return }
   poll.canvass.note_reply(from)
   poll.supporters.add(from)
-  if @quorums.election.is_met_by(poll.supporters) { @campaign(now, has_support: true) }
+  if @quorums.election.is_met_by(poll.supporters) { @campaign(:after_poll, now) }
 }
 
 fn Node.count_promise(edit self, promise: Promise, now: Duration) {

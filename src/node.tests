@@ -1,7 +1,11 @@
 import ./overlap
 import ./shapes { any_column, any_row, set_of_bits }
 
-// Nine nodes on a grid, whose messages the test delivers by hand. Each row is a room.
+// This is above any ballot that a test has used before it.
+const rival = Ballot { round: 7, has_support: false, owner: 8 }
+
+// Nine nodes on a grid, whose messages the test delivers by hand. Each row is a room. To choose a
+// candidate without waiting for a poll, a test gives it an opening campaign.
 type Bench { nodes: List<Node>, mail: List<Envelope> = [], now: Duration = 0s }
 
 fn Bench.new() -> Bench {
@@ -45,7 +49,7 @@ fn Bench.wake(edit self, server: Server) {
 }
 
 fn Bench.elect(edit self, server: Server, deaf: [Server] = []) {
-  @nodes[server].campaign(@now)
+  @nodes[server].campaign(:opening, @now)
   @settle(deaf)
   @wake(server)  // It sends its first heartbeats.
   @settle(deaf)
@@ -53,7 +57,7 @@ fn Bench.elect(edit self, server: Server, deaf: [Server] = []) {
 
 test "only the quickest quorum is contacted, for the election and for a write" {
   var bench = Bench()
-  bench.nodes[0].campaign(0s)
+  bench.nodes[0].campaign(:opening, 0s)
   expect bench.recipients() == [0, 3, 6]
   bench.settle()
 
@@ -65,7 +69,7 @@ test "only the quickest quorum is contacted, for the election and for a write" {
 
 test "an election widens when a promise goes missing" {
   var bench = Bench()
-  bench.nodes[0].campaign(0s)
+  bench.nodes[0].campaign(:opening, 0s)
   bench.settle(deaf: [3])
   expect not bench.nodes[0].is_leading()
 
@@ -169,7 +173,7 @@ test "a restart ends a leadership, and keeps the promises, the votes and the log
 
 test "a server that restarts never uses a ballot again, even one that nobody heard of" {
   var bench = Bench()
-  bench.nodes[0].campaign(0s)
+  bench.nodes[0].campaign(:opening, 0s)
   first_ballot = bench.nodes[0].proposer.ballot
   bench.settle(deaf: [0, 3, 6])
 
@@ -198,7 +202,7 @@ test "a follower supports a poll after three silent heartbeat periods, and a lea
   bench.now = 150ms
   expect bench.supports_a_poll(4) and not bench.supports_a_poll(0)
 
-  bench.nodes[4].campaign(bench.now)
+  bench.nodes[4].campaign(:opening, bench.now)
   bench.collect()
   expect not bench.supports_a_poll(4)
 }
@@ -230,16 +234,15 @@ test "a refusal deposes a leader only with a higher ballot, which its next campa
     expect bench.answers(0, 3, :outbid(stale)) == [] and bench.nodes[0].is_leading()
   }
 
-  higher = Ballot { round: 7, owner: 8 }
-  expect bench.answers(0, 3, :outbid(higher)) == [] and not bench.nodes[0].is_leading()
-  bench.nodes[0].campaign(0s)
-  expect bench.nodes[0].proposer.ballot > higher
+  expect bench.answers(0, 3, :outbid(rival)) == [] and not bench.nodes[0].is_leading()
+  bench.nodes[0].campaign(:opening, 0s)
+  expect bench.nodes[0].proposer.ballot > rival
 }
 
 test "a candidate refuses the old leader's heartbeat, even before it has its own promise" {
   var bench = Bench()
   bench.elect(0)
-  bench.nodes[4].campaign(0s)
+  bench.nodes[4].campaign(:opening, 0s)
   bench.collect()
   expect bench.answers(4, 0, :heartbeat(bench.nodes[0].proposer.ballot))
     == [:outbid(bench.nodes[4].proposer.ballot)]
@@ -247,9 +250,9 @@ test "a candidate refuses the old leader's heartbeat, even before it has its own
 
 test "a promise to an earlier campaign doesn't stop a request from going out again" {
   var bench = Bench()
-  bench.nodes[0].campaign(0s)
+  bench.nodes[0].campaign(:opening, 0s)
   earlier = Prepare { ballot: bench.nodes[0].proposer.ballot, first_slot: 0 }
-  bench.nodes[0].campaign(0s)
+  bench.nodes[0].campaign(:opening, 0s)
   bench.settle(deaf: [3])
   _ = bench.answers(0, 3, :promise(Promise { from: 3, prepare: earlier, votes: Map() }))
 
@@ -340,7 +343,7 @@ test "a command that's in the log isn't written again" {
 // Server 0 leads, has found 3 silent, and has a write that 2 never answers.
 fn troubled_bench() -> Bench {
   var bench = Bench()
-  bench.nodes[0].campaign(0s)
+  bench.nodes[0].campaign(:opening, 0s)
   bench.settle(deaf: [3])
   bench.wake(0)
   bench.settle(deaf: [3])
@@ -355,25 +358,25 @@ test "a restart forgets an election, a write's replies, and who was silent" {
 
   bench.nodes[0].restart(bench.now)
   expect bench.nodes[0].proposer.phase == :idle and bench.nodes[0].learner.tallies.is_empty()
-  bench.nodes[0].campaign(bench.now)
+  bench.nodes[0].campaign(:opening, bench.now)
   expect bench.recipients() == [0, 3, 6]
 }
 
 test "a restart forgets the leader, and any ballot that wasn't promised" {
   var bench = Bench()
   bench.elect(0)
-  _ = bench.answers(3, 8, :heartbeat(Ballot { round: 7, owner: 8 }))
+  _ = bench.answers(3, 8, :heartbeat(rival))
   expect not bench.supports_a_poll(3)
 
   bench.nodes[3].restart(0s)
   expect bench.supports_a_poll(3)
-  bench.nodes[3].campaign(0s)
-  expect bench.nodes[3].proposer.ballot == Ballot { round: 2, owner: 3 }
+  bench.nodes[3].campaign(:opening, 0s)
+  expect bench.nodes[3].proposer.ballot == Ballot { round: 2, has_support: false, owner: 3 }
 }
 
 test "a poll starts with the quickest quorum, whoever was silent before" {
   var bench = troubled_bench()
-  _ = bench.answers(0, 8, :outbid(Ballot { round: 7, owner: 8 }))
+  _ = bench.answers(0, 8, :outbid(rival))
   bench.wake(0)
   expect bench.recipients() == [0, 3, 6]
 }

@@ -13,15 +13,27 @@ pub type Slot = Size
 // A new leader puts `no_op` in each gap that the old one left.
 pub type Entry = command(Int) | no_op
 
-// One attempt to lead. The owner breaks ties, so no two servers ever use the same ballot.
-//
-// The opening campaign skips the poll, so it has no support, and ranks below the rest of its round.
-// Otherwise it could unseat a leader that was elected without ever hearing of it.
-pub data Ballot { round: Size, has_support: Bool = false, owner: Server }
+// A run starts with the `opening` campaign of its first leader, which has nobody to replace and so
+// holds no poll. Every other campaign comes after a poll that an election quorum supported.
+pub type CampaignKind = opening | after_poll
+
+// One attempt to lead. Ballots rank by their fields, so these have to stay in this order.
+pub data Ballot {
+  round: Size,
+  has_support: Bool,  // whether its campaign came after a poll, which ranks it higher
+  owner: Server,      // breaks ties, so that no two servers ever use the same ballot
+}
 
 pub Ballot is Ordered
 
-pub const no_ballot = Ballot { round: 0, owner: 0 }
+// Whoever owns it, the opening campaign ranks below the rest of its round. Otherwise it could
+// unseat a leader that was elected without ever hearing of it.
+pub proof fn support_outranks_the_owner(opening: Ballot, polled: Ballot) {
+  require opening.round == polled.round and not opening.has_support and polled.has_support
+  claim opening < polled
+}
+
+pub const no_ballot = Ballot { round: 0, has_support: false, owner: 0 }
 
 // Asks for a promise to accept nothing below `ballot`, and for the votes from `first_slot` on.
 pub data Prepare { ballot: Ballot, first_slot: Slot }
@@ -181,22 +193,22 @@ pub spec fn follows_a_vote_since(proposal: Proposal, ballot: Ballot, promises: [
 }
 
 pub fn Proposer.new(id: Server, take election: Formula) -> Proposer {
-  Proposer { election, ballot: Ballot { round: 0, owner: id } }
+  Proposer { election, ballot: Ballot { ..no_ballot, owner: id } }
 }
 
 // Starts an election for the slots from `first_slot` on, with a new ballot that's above `rival`.
 pub fn Proposer.campaign(
   edit self,
+  kind: CampaignKind,
   rival: Ballot,
   first_slot: Slot,
-  has_support: Bool = false,
 ) -> Prepare {
   claim result.ballot > rival and result.ballot > old @ballot
   claim @voters.is_empty()
 
   @resign()
   @ballot.round = max(@ballot.round, rival.round) + 1
-  @ballot.has_support = has_support
+  @ballot.has_support = kind == :after_poll
   @phase = :electing
   @first_slot = first_slot
   Prepare { ballot: @ballot, first_slot }

@@ -1,6 +1,6 @@
 import ./shapes { any_column, any_row }
 
-fn ballot(round: Size) -> Ballot { Ballot { round, owner: 0 } }
+fn ballot(round: Size) -> Ballot { Ballot { round, has_support: false, owner: 0 } }
 
 fn proposal(round: Size, slot: Slot, command: Int) -> Proposal {
   Proposal { ballot: ballot(round), slot, entry: :command(command) }
@@ -23,7 +23,7 @@ test "an acceptor reports its votes, and keeps its promise" {
 
 test "an election needs the formula's own servers, however many others reply, and however often" {
   var proposer = Proposer(0, any_column())
-  prepare = proposer.campaign(no_ballot, 0)
+  prepare = proposer.campaign(:opening, no_ballot, 0)
   for from in [0, 0, 0, 3, 3, 1, 2, 4, 5] { proposer.count(promise(from, prepare, [])) }
   expect proposer.propose(0, :no_op) is none
 
@@ -33,9 +33,9 @@ test "an election needs the formula's own servers, however many others reply, an
 
 test "promises to an earlier campaign don't count" {
   var proposer = Proposer(0, any_column())
-  earlier = proposer.campaign(no_ballot, 0)
+  earlier = proposer.campaign(:opening, no_ballot, 0)
   proposer.count(promise(0, earlier, []))
-  later = proposer.campaign(no_ballot, 0)
+  later = proposer.campaign(:opening, no_ballot, 0)
   proposer.count(promise(0, earlier, []))
   for from in [3, 6] { proposer.count(promise(from, later, [])) }
   expect proposer.phase == :electing
@@ -43,7 +43,7 @@ test "promises to an earlier campaign don't count" {
 
 test "a new leader proposes the latest vote in a slot, and never changes its mind" {
   var proposer = Proposer(0, any_column())
-  prepare = proposer.campaign(ballot(3), 1)
+  prepare = proposer.campaign(:opening, ballot(3), 1)
   proposer.count(promise(0, prepare, [proposal(1, 1, 10)]))
   proposer.count(promise(3, prepare, [proposal(3, 1, 30)]))
   proposer.count(promise(6, prepare, [proposal(2, 1, 20)]))

@@ -177,7 +177,7 @@ fn Simulation.new(cluster: Cluster, quorums: Quorums, scenario: Scenario) -> Sim
 
   // Nothing is due yet, so a tick only sets a node's alarm.
   for server in 0..size {
-    simulation.step(server, if server == scenario.first_leader { :campaign } else { :tick })
+    simulation.step(server, if server == scenario.first_leader { :opening_campaign } else { :tick })
   }
 
   if scenario.client_start == :at_once { simulation.start_clients() }
