@@ -167,7 +167,7 @@ still proposes each new one, and goes back to them all as soon as any is decided
 - Formulas are refused exactly when they allow an election quorum and a write quorum with no common
   server. The example is such a pair, with no server to spare (src/overlap.stet).
 - The formulas built for `all`, `any` and `majority` need every part, one part and over half of the
-  parts. The report's plain majority is over half of all the servers (src/formula.stet, src/report.stet).
+  parts. The report's plain majority is over half of all the servers (src/formula.stet, src/designs.stet).
 - Nobody leads, and nothing is decided, unless servers that satisfy the formula have really promised
   or accepted. A repeated reply adds nothing (src/paxos.stet, src/agreement.stet).
 - No two servers decide different entries for a slot, and of any two logs, one is the start of the

@@ -2,35 +2,16 @@
 import parallel
 import unicode
 import ./cluster { Cluster, Room }
-import ./formula { Formula, Server, majority_of, satisfies }
+import ./designs { Design, beside_majority }
 import ./overlap { Quorums }
 import ./room_failures { combinations, impact }
 import ./summary { commit_times, in_ms, messages_per_commit }
 import ./trials
 
-pub data Design { name: Text, quorums: Quorums }
-
 // `max_down` is the most rooms that fail together.
 pub fn compare(cluster: Cluster, quorums: Quorums, max_down: Int) -> Text {
   designs = beside_majority(cluster, quorums)
   commit_time_table(cluster, designs) + "\n" + failure_table(cluster, designs, max_down)
-}
-
-// The two designs that are compared.
-pub fn beside_majority(cluster: Cluster, quorums: Quorums) -> List<Design> {
-  [Design { name: "yours", quorums }, Design { name: "majority", quorums: plain_majority(cluster) }]
-}
-
-fn plain_majority(cluster: Cluster) -> Quorums {
-  claim result.election == result.write
-  claim every servers: Set<Server> {
-    satisfies(servers, result.write)
-      == (2 * range_list(0, cluster.machines.size).count(server => servers.has(server))
-        > cluster.machines.size)
-  }
-
-  majority = majority_of(List.filled_by(cluster.machines.size, server => Formula.server(server)))
-  overlap.check(majority, majority) catch _ { panic("two majorities always overlap") }
 }
 
 fn commit_time_table(cluster: Cluster, designs: [Design]) -> Text {

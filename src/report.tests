@@ -1,7 +1,7 @@
 import random
 import ./cluster { Machine }
 import ./cluster_file
-import ./formula { dual }
+import ./formula { Formula, Server, dual }
 import ./network { Conditions, Outage }
 import ./shapes { random_formula, three_rooms }
 import ./simulation { Scenario, heartbeat_period }

@@ -1,13 +1,13 @@
 // The `risk` command, which shows how few failures break a design, and for how long.
 import cli
 import unicode
-import ./cluster { Cluster, Percent, servers_named }
+import ./cluster { Cluster, Percent }
+import ./designs { Design, beside_majority }
 import ./downtime { DefaultShares, chance_of }
 import ./formula { Server }
 import ./hazards { Hazard }
+import ./options { parse_names }
 import ./overlap { Quorums }
-import ./report { Design, beside_majority }
-import ./run_options { InvalidOption }
 
 const minutes_a_year = 525_600.0
 
@@ -30,15 +30,7 @@ pub fn RiskOptions.default_shares(self) -> DefaultShares {
 pub fn RiskOptions.servers_in_service(self, cluster: Cluster) -> Set<Server> {
   var in_service = Set.of(List.filled_by(cluster.machines.size, server => Server(server)))
   for names in @without {
-    for name in names.split(',') {
-      if name.is_empty() {
-        fail InvalidOption { message: "--without {names}: write it like east,w2" }
-      }
-
-      named = servers_named(name, cluster.rooms, cluster.machines)
-        else fail InvalidOption { message: "--without {names}: no server or room is named {name}" }
-      in_service.remove_all(Set.of(named))
-    }
+    in_service.remove_all(parse_names(names, cluster, "--without {names}", example: "east,w2"))
   }
 
   in_service

@@ -1,9 +1,9 @@
 // The options of the `run` command, and the scenario that they describe.
 import cli
 import time
-import ./cluster { Cluster, Percent, servers_named }
-import ./formula { Server }
+import ./cluster { Cluster, Percent }
 import ./network { Conditions, Outage, OutageKind, default_jitter }
+import ./options { invalid, misspelled, parse_names }
 import ./simulation { ClientCount, Scenario, Span }
 
 pub data RunOptions {
@@ -32,12 +32,10 @@ pub RunOptions is cli.Cli {
   cut as "--cut OUTAGE"
 }
 
-pub data InvalidOption { message: Text }
-
 pub fn RunOptions.scenario(self, cluster: Cluster) -> Scenario {
   first_leader = if @leader is some(name) {
     cluster.machines.find_where(machine => machine.name == name)
-      else fail InvalidOption { message: "--leader {name}: no server has that name" }
+      else fail invalid("--leader {name}", "no server has that name")
   } else {
     0
   }
@@ -59,28 +57,18 @@ pub fn RunOptions.scenario(self, cluster: Cluster) -> Scenario {
 // Reads NAMES@FROM or NAMES@FROM..UNTIL.
 fn parse_outage(kind: OutageKind, text: Str, cluster: Cluster) -> Outage {
   option = "--{kind.name} {text}"
-  misspelled = InvalidOption { message: "{option}: write it like east@2s or e1,w1@2s..5s" }
-  (names, some(times)) = text.cut('@') else fail misspelled
-
-  var servers = Set<Server>()
-  for name in names.split(',') {
-    if name.is_empty() { fail misspelled }
-    named = servers_named(name, cluster.rooms, cluster.machines)
-      else fail InvalidOption { message: "{option}: no server or room is named {name}" }
-    servers.extend(named)
-  }
+  example = "east@2s or e1,w1@2s..5s"
+  (names, some(times)) = text.cut('@') else fail misspelled(option, example)
+  servers = parse_names(names, cluster, option, example)
 
   // A third dot would be read as a decimal point, and turn 15s into .15s.
-  if times.contains("...") { fail misspelled }
+  if times.contains("...") { fail misspelled(option, example) }
 
   (start, end) = times.cut_text("..")
-  from = time.parse_duration(start) else fail misspelled
-  if from < 0s { fail misspelled }
+  from = time.parse_duration(start) else fail misspelled(option, example)
+  if from < 0s { fail misspelled(option, example) }
   end_text = end else return Outage { kind, servers, from, until: none, option }
-  until = time.parse_duration(end_text) else fail misspelled
-  if until <= from {
-    fail InvalidOption { message: "{option}: it has to end after it starts" }
-  }
-
+  until = time.parse_duration(end_text) else fail misspelled(option, example)
+  if until <= from { fail invalid(option, "it has to end after it starts") }
   Outage { kind, servers, from, until, option }
 }

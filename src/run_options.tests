@@ -1,3 +1,4 @@
+import ./options { InvalidOption }
 import ./shapes { any_column, any_row, cluster_with }
 
 test "every option reaches the scenario" {
