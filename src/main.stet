@@ -8,8 +8,8 @@ import ./overlap { Quorums }
 import ./report
 import ./risk { RiskOptions, risk_table }
 import ./run_options { RunOptions }
+import ./run_summary { describe_run }
 import ./simulation
-import ./summary
 
 // Checks the quorum formulas in a cluster file, and simulates Paxos on them.
 type Command =
@@ -65,9 +65,9 @@ fn assess(cluster: Cluster, options: RiskOptions) {
 }
 
 fn run(cluster: Cluster, options: RunOptions) {
-  scenario = options.scenario(cluster) catch e { fail Failure.bad_input(e.message) }
-  outcome = simulation.run(cluster, checked_quorums(cluster), scenario)
-  Console.print(summary.describe_run(cluster, scenario.conditions.outages, outcome))
+  plan = options.plan(cluster) catch e { fail Failure.bad_input(e.message) }
+  outcome = simulation.run(cluster, checked_quorums(cluster), plan.scenario)
+  Console.print(describe_run(cluster, plan.outages, outcome))
 }
 
 fn main() -> u8 {

@@ -13,8 +13,7 @@ pub data Outage {
   kind: OutageKind,
   servers: Set<Server>,
   from: Duration,
-  until: Duration?,   // none if it lasts for good
-  option: Text = "",  // as it was typed, if it came from the command line
+  until: Duration?,  // none if it lasts for good
 }
 
 pub data Conditions {

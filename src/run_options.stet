@@ -32,7 +32,12 @@ pub RunOptions is cli.Cli {
   cut as "--cut OUTAGE"
 }
 
-pub fn RunOptions.scenario(self, cluster: Cluster) -> Scenario {
+// An outage, and the `--down` or `--cut` option that gave it, as that was typed.
+pub data GivenOutage { option: Text, outage: Outage }
+
+pub data RunPlan { scenario: Scenario, outages: List<GivenOutage> }
+
+pub fn RunOptions.plan(self, cluster: Cluster) -> RunPlan {
   first_leader = if @leader is some(name) {
     cluster.machines.find_where(machine => machine.name == name)
       else fail invalid("--leader {name}", "no server has that name")
@@ -42,8 +47,14 @@ pub fn RunOptions.scenario(self, cluster: Cluster) -> Scenario {
 
   outages = @down.map(text => parse_outage(:down, text, cluster))
     + @cut.map(text => parse_outage(:cut, text, cluster))
-  conditions = Conditions { loss: @loss, repeats: @repeats, jitter: @jitter, outages }
-  Scenario {
+  conditions = Conditions {
+    loss: @loss,
+    repeats: @repeats,
+    jitter: @jitter,
+    outages: outages.map(given => given.outage),
+  }
+
+  scenario = Scenario {
     first_leader,
     length: @length,
     clients: @clients,
@@ -52,10 +63,12 @@ pub fn RunOptions.scenario(self, cluster: Cluster) -> Scenario {
     conditions,
     seed: @seed,
   }
+
+  RunPlan { scenario, outages }
 }
 
 // Reads NAMES@FROM or NAMES@FROM..UNTIL.
-fn parse_outage(kind: OutageKind, text: Str, cluster: Cluster) -> Outage {
+fn parse_outage(kind: OutageKind, text: Str, cluster: Cluster) -> GivenOutage {
   option = "--{kind.name} {text}"
   example = "east@2s or e1,w1@2s..5s"
   (names, some(times)) = text.cut('@') else fail misspelled(option, example)
@@ -67,8 +80,12 @@ fn parse_outage(kind: OutageKind, text: Str, cluster: Cluster) -> Outage {
   (start, end) = times.cut_text("..")
   from = time.parse_duration(start) else fail misspelled(option, example)
   if from < 0s { fail misspelled(option, example) }
-  end_text = end else return Outage { kind, servers, from, until: none, option }
-  until = time.parse_duration(end_text) else fail misspelled(option, example)
-  if until <= from { fail invalid(option, "it has to end after it starts") }
-  Outage { kind, servers, from, until, option }
+  var outage = Outage { kind, servers, from, until: none }
+  if end is some(end_text) {
+    until = time.parse_duration(end_text) else fail misspelled(option, example)
+    if until <= from { fail invalid(option, "it has to end after it starts") }
+    outage.until = until
+  }
+
+  GivenOutage { option, outage }
 }

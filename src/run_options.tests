@@ -17,29 +17,15 @@ test "every option reaches the scenario" {
   }
 
   outages: List<Outage> = [
-    Outage {
-      kind: :down,
-      servers: Set.of([0, 1, 2]),
-      from: 0s,
-      until: none,
-      option: "--down east@0s",
-    },
-    Outage {
-      kind: :down,
-      servers: Set.of([3, 6, 7, 8]),
-      from: 2s,
-      until: 5s,
-      option: "--down w1,annex@2s..5s",
-    },
-    Outage {
-      kind: :cut,
-      servers: Set.of([1]),
-      from: 1s,
-      until: 1500ms,
-      option: "--cut e2@1s..1.5s",
-    },
+    Outage { kind: :down, servers: Set.of([0, 1, 2]), from: 0s, until: none },
+    Outage { kind: :down, servers: Set.of([3, 6, 7, 8]), from: 2s, until: 5s },
+    Outage { kind: :cut, servers: Set.of([1]), from: 1s, until: 1500ms },
   ]
-  expect options.scenario(cluster_with(any_column(), any_row())) == Scenario {
+  plan = options.plan(cluster_with(any_column(), any_row()))
+  expect plan.outages.map(given => given.outage) == outages
+  expect plan.outages.map(given => given.option)
+    == ["--down east@0s", "--down w1,annex@2s..5s", "--cut e2@1s..1.5s"]
+  expect plan.scenario == Scenario {
     first_leader: 4,
     length: 3s,
     clients: 4,
@@ -61,7 +47,7 @@ test "an outage's times are read with two dots between them, and refused with an
   text = "far...east@{start}{".".repeat(dots)}{end}"
   kind = each(OutageKind.all)
   if dots == 2 {
-    outage = parse_outage(kind, text, cluster)
+    outage = parse_outage(kind, text, cluster).outage
     expect outage.from == from and outage.until == until
   } else {
     expect parse_outage(kind, text, cluster) fails InvalidOption { .. }
