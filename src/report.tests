@@ -116,7 +116,7 @@ fn plain_pause(cluster: Cluster, leader: Server, failed: [Room]) -> Text {
   var pauses = List<Duration>()
   for seed in 1..=51 {
     outcome = simulation.run(cluster, quorums, Scenario { ..scenario, seed: u64(seed) })
-    if outcome.waiting_clients > 0 { return "stalls" }
+    if outcome.ending is :stalled(_) { return "stalls" }
     pauses.push(commit_times(outcome)?.longest else panic("the client has finished"))
   }
 

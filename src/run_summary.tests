@@ -10,7 +10,14 @@ test "a run's median, p99 and longest are taken from its commit times in any ord
   })
 
   victories: List<Victory> = [Victory { leader: 0, at: 4ms }, Victory { leader: 4, at: 2301ms }]
-  outcome = Outcome { victories, commits, write_messages: 1260, waiting_clients: 2, deadline: 210s }
+  outcome = Outcome {
+    victories,
+    commits,
+    write_messages: 1260,
+    ending: :stalled(2),
+    ended_at: 210s,
+  }
+
   expect describe_run(cluster_with(any_column(), any_row()), [], outcome) == """
     e1 was elected at 0.004 s.
     w2 was elected at 2.301 s.

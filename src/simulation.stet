@@ -36,19 +36,16 @@ pub data Victory { leader: Server, at: Duration }
 pub data Commit { command: Int, offered_at: Duration, at: Duration }
 pub data Timeout { command: Int, offered_at: Duration, at: Duration }
 
+// A run has stalled if any client is still waiting at its deadline.
+pub type Ending = finished | stalled(waiting_clients: ClientCount)
+
 pub data Outcome {
   victories: List<Victory> = [],
   commits: List<Commit> = [],    // in the order of the log
   timeouts: List<Timeout> = [],  // in the order that they happened
   write_messages: Int = 0,       // proposals and acceptances between servers, up to the last commit
-  waiting_clients: Int,          // how many were left waiting at the end
-  deadline: Duration,            // when the run gave up on them, or would have
-}
-
-// When the last client finished, or the deadline if the run stalled.
-pub fn Outcome.end(self) -> Duration {
-  if @waiting_clients > 0 { return @deadline }
-  max(@commits.last()?.at else 0s, @timeouts.last()?.at else 0s)
+  ending: Ending,
+  ended_at: Duration,  // when the last client finished, or the deadline if the run stalled
 }
 
 type Action = deliver(Envelope) | wake(Server) | restart(Server) | offer | time_out(command: Int)
@@ -75,22 +72,27 @@ type Simulation {
   waiting: Map<Int, Duration> = Map(),  // when each command that a client awaits was offered
   withdrawn: Set<Int> = Set(),          // the commands that have timed out, and aren't in any log
   longest_log: List<Int> = [],
-  write_messages: Int = 0,  // all so far, which the outcome takes at each commit
-  outcome: Outcome,
+  unfinished_clients: Int,  // those that are waiting, resting or yet to start
+  deadline: Duration,       // when the run gives up on them
+  victories: List<Victory> = [],
+  commits: List<Commit> = [],
+  timeouts: List<Timeout> = [],
+  write_messages: Int = 0,
+  write_messages_at_last_commit: Int = 0,
 }
   // The network delivers only what a node has sent, which is all that agreement asks of it.
   claim every event in @events.items() { is_possible(event.action, @system) }
 
   // Each command that's been offered is counted exactly once, and no other is counted.
   claim @command_count >= 0 and every command: Int {
-    @outcome.commits.count(commit => commit.command == command)
-        + @outcome.timeouts.count(timeout => timeout.command == command)
+    @commits.count(commit => commit.command == command)
+        + @timeouts.count(timeout => timeout.command == command)
         + (if @waiting.has(command) { 1 } else { 0 })
       == if 0 <= command < @command_count { 1 } else { 0 }
   }
 
   // No client waits longer than its timeout, or gives up sooner.
-  claim keeps_to_timeout(@outcome, @scenario.timeout)
+  claim keeps_to_timeout(@commits, @timeouts, @scenario.timeout)
   claim if @scenario.timeout is some(timeout) {
     every command, offered_at in @waiting {
       @now <= offered_at + timeout and any event in @events.items() {
@@ -109,10 +111,10 @@ type Simulation {
     }
   }
 
-spec fn keeps_to_timeout(outcome: Outcome, timeout: Span?) -> Bool {
-  limit = timeout else return outcome.timeouts.is_empty()
-  (every commit in outcome.commits { commit.at <= commit.offered_at + limit })
-    and every late in outcome.timeouts { late.at == late.offered_at + limit }
+spec fn keeps_to_timeout(commits: [Commit], timeouts: [Timeout], timeout: Span?) -> Bool {
+  limit = timeout else return timeouts.is_empty()
+  (every commit in commits { commit.at <= commit.offered_at + limit })
+    and every late in timeouts { late.at == late.offered_at + limit }
 }
 
 spec fn is_possible(action: Action, system: System) -> Bool {
@@ -130,11 +132,11 @@ pub fn heartbeat_period(cluster: Cluster) -> Duration {
 }
 
 pub fn run(cluster: Cluster, quorums: Quorums, scenario: Scenario) -> Outcome {
-  claim keeps_to_timeout(result, scenario.timeout)
+  claim keeps_to_timeout(result.commits, result.timeouts, scenario.timeout)
 
   var simulation = Simulation(cluster, quorums, scenario)
   simulation.run_to_end()
-  simulation.outcome
+  simulation.outcome()
 }
 
 // Gives what `run` would for each of these sets of servers, if that set went down for good at
@@ -152,7 +154,7 @@ pub fn run_each_failure(
     var simulation = copy beginning
     simulation.scenario.conditions.outages.push(Outage { kind: :down, servers, from, until: none })
     simulation.run_to_end()
-    simulation.outcome
+    simulation.outcome()
   })
 }
 
@@ -166,7 +168,8 @@ fn Simulation.new(cluster: Cluster, quorums: Quorums, scenario: Scenario) -> Sim
     scenario,
     system: System(quorums, round_trips, beat, scenario.seed),
     rng: random.stream(scenario.seed, size),  // The nodes have the streams before this one.
-    outcome: Outcome { waiting_clients: scenario.clients, deadline: scenario.deadline(beat) },
+    unfinished_clients: scenario.clients,
+    deadline: scenario.deadline(beat),
   }
 
   for outage in scenario.conditions.outages {
@@ -214,7 +217,7 @@ fn Simulation.perform_next(edit self) {
       if @highest_won is some(ballot) { @step(ballot.owner, :submit(command)) }
     }
     :time_out(command) => if @waiting.swap_remove(command) is some(offered_at) {
-      @outcome.timeouts.push(Timeout { command, offered_at, at: now })
+      @timeouts.push(Timeout { command, offered_at, at: now })
       @withdrawn.add(command)
       @rest_client()
     }

@@ -49,7 +49,7 @@ pub fn after_failure(
   conditions = Conditions { outages: [Outage { kind: :down, servers, from, until: none }] }
   var outcome =
     simulation.run(cluster, quorums, Scenario { ..scenario(cluster, leader), conditions })
-  if outcome.waiting_clients > 0 { return none }
+  if outcome.ending is :stalled(_) { return none }
 
   outcome.commits.retain(commit => commit.at >= from)
   commit_times(outcome) else panic("the client keeps offering commands after the failure")
@@ -65,7 +65,7 @@ pub fn median_pauses(
 ) -> Map<List<Room>, Duration> {
   var survivable = List<List<Room>>()
   for at, outcome in until_recovery(cluster, quorums, leader, failures, seed: 1) {
-    if outcome.waiting_clients == 0 { survivable.push(failures[at]) }
+    if outcome.ending is :finished { survivable.push(failures[at]) }
   }
 
   var medians = Map<List<Room>, Duration>()
@@ -101,7 +101,7 @@ fn until_recovery(
 
 // A trial that stalls by bad luck still counts, with all the time that it waited.
 fn pause_after(failed_at: Duration, outcome: Outcome) -> Duration {
-  if outcome.waiting_clients > 0 { return outcome.deadline - failed_at }
+  if outcome.ending is :stalled(_) { return outcome.ended_at - failed_at }
   last = outcome.commits.last() else panic("a client finishes with a commit")
   last.at - last.offered_at
 }

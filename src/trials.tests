@@ -41,5 +41,5 @@ test "an election gets past a large dead room to a farther one" {
 
 test "a trial that stalls counts as a long pause, and not as its last quick commit" {
   commits: List<Commit> = [Commit { command: 0, offered_at: 990ms, at: 994ms }]
-  expect pause_after(1s, Outcome { commits, waiting_clients: 1, deadline: 11s }) == 10s
+  expect pause_after(1s, Outcome { commits, ending: :stalled(1), ended_at: 11s }) == 10s
 }

@@ -27,6 +27,6 @@ fn Simulation.rest_client(edit self) {
   if next_offer < @scenario.length {
     @schedule(next_offer, :offer)
   } else {
-    @outcome.waiting_clients -= 1
+    @unfinished_clients -= 1
   }
 }

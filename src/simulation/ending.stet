@@ -29,18 +29,43 @@ fn Scenario.deadline(self, beat: Duration) -> Duration {
   latest + beat * beats_of_grace
 }
 
-fn Simulation.run_to_end(edit self) { @run_before(@outcome.deadline) }
+fn Simulation.run_to_end(edit self) { @run_before(@deadline) }
 
 // Stops sooner if the clients finish, or if no event is left because every server is down for good.
 fn Simulation.run_before(edit self, end: Duration) {
-  require end <= @outcome.deadline
+  require end <= @deadline
 
   // A command is left waiting only if it isn't due to time out before the end.
-  claim if @outcome.waiting_clients > 0 and @scenario.timeout is some(timeout) {
+  claim if @unfinished_clients > 0 and @scenario.timeout is some(timeout) {
     every _, offered_at in @waiting { end <= offered_at + timeout }
   }
 
-  while @outcome.waiting_clients > 0 and @events.peek() is some(next) and next.at < end {
+  while @unfinished_clients > 0 and @events.peek() is some(next) and next.at < end {
     @perform_next()
+  }
+}
+
+// This and `outcome` are for a run that has been run to its end.
+fn Simulation.ending(self) -> Ending {
+  if @unfinished_clients == 0 { :finished } else { :stalled(@unfinished_clients) }
+}
+
+fn Simulation.outcome(take self) -> Outcome {
+  // It has just the commits and timeouts that the run counted.
+  claim result.commits == old @commits and result.timeouts == old @timeouts
+
+  ending = @ending()
+  ended_at = match ending {
+    :finished => max(@commits.last()?.at else 0s, @timeouts.last()?.at else 0s)
+    :stalled(_) => @deadline
+  }
+
+  Outcome {
+    victories: @victories,
+    commits: @commits,
+    timeouts: @timeouts,
+    write_messages: @write_messages_at_last_commit,
+    ending,
+    ended_at,
   }
 }

@@ -4,12 +4,12 @@ test "a run finishes as soon as its clients do, even in an outage" {
   outage = down([8], 1s, 1h)
   var simulation = start_on(grid(), calm([outage]))
   simulation.run_to_end()
-  expect simulation.outcome.waiting_clients == 0 and simulation.now < 2001ms
+  expect simulation.ending() == :finished and simulation.now < 2001ms
 }
 
 test "with every server down, the run ends with its clients waiting" {
   outage = down(all_nine, 0s)
-  expect run_on(grid(), calm([outage])) == Outcome { waiting_clients: 1, deadline: 12s }
+  expect run_on(grid(), calm([outage])) == Outcome { ending: :stalled(1), ended_at: 12s }
 }
 
 test "a run stalls once a command has waited 200 heartbeat periods past the end" {
@@ -17,9 +17,9 @@ test "a run stalls once a command has waited 200 heartbeat periods past the end"
 
   // The first outage sets the end, and the second is too long to count. The write's row is back at
   // this time, and a retry takes at most 100 ms to find it.
-  (until, waiting_clients) = each((1h + 11850ms, 0), (1h + 12s, 1))
+  (until, ending) = each((1h + 11850ms, Ending.finished), (1h + 12s, Ending.stalled(1)))
   scenario = calm([down(all_nine, 1s, 1h + 2s), down([1], 1s, until)])
-  expect run_on(east_alone(), scenario).waiting_clients == waiting_clients
+  expect run_on(east_alone(), scenario).ending == ending
 }
 
 test "a stalled run goes on up to its deadline, which only an outage within the hour puts off" {
@@ -27,7 +27,7 @@ test "a stalled run goes on up to its deadline, which only an outage within the 
   scenario = calm([outage_of(each(:down, :cut), [8], 1s, until), down([1], 1s)])
   var simulation = start_on(east_alone(), scenario)
   simulation.run_to_end()
-  expect simulation.outcome.waiting_clients == 1 and simulation.outcome.deadline == deadline
+  expect simulation.ending() == :stalled(1) and simulation.deadline == deadline
   expect deadline - 50ms <= simulation.now < deadline
 }
 
@@ -44,5 +44,5 @@ test "a run outlasts all outages that end within an hour after its time is up" (
     outage.until = scenario.length + if rng.chance(0.1) { 1h } else { 1s * rng.below(3600) }
   }
 
-  expect run_on(cluster, scenario).waiting_clients == 0
+  expect run_on(cluster, scenario).ending == :finished
 }

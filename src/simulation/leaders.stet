@@ -2,11 +2,9 @@
 part of simulation
 
 fn Simulation.welcome_leader(edit self, leader: Server) {
-  if @scenario.client_start == :after_election and @outcome.victories.is_empty() {
-    @start_clients()
-  }
+  if @scenario.client_start == :after_election and @victories.is_empty() { @start_clients() }
 
-  @outcome.victories.push(Victory { leader, at: @now })
+  @victories.push(Victory { leader, at: @now })
 
   // Election quorums needn't overlap, so a server can win when it's already been replaced.
   ballot = @system.nodes[leader].proposer.ballot

@@ -15,7 +15,7 @@ fn Simulation.proposers_of(self, command: Int) -> List<Server> {
 test "another room takes over from a leader's room that fails" {
   outage = outage_of(each(:down, :cut), east, 1s)
   outcome = run_on(same_for_both(majority_of_majorities()), calm([outage]))
-  expect outcome.waiting_clients == 0 and outcome.victories.size == 2
+  expect outcome.ending == :finished and outcome.victories.size == 2
   expect outcome.victories[1].leader >= 3 and 1200ms < outcome.victories[1].at < 1700ms
   expect waits(outcome).last() == 24ms
 }
@@ -24,7 +24,7 @@ test "a leader that was down has to be elected again, and one that was cut off d
   (kind, victories) = each((OutageKind.down, 2), (OutageKind.cut, 1))
   outage = outage_of(kind, [0], 500ms, 520ms)
   outcome = run_on(grid(), calm([outage]))
-  expect outcome.victories.size == victories and outcome.waiting_clients == 0
+  expect outcome.victories.size == victories and outcome.ending == :finished
 }
 
 test "an opening campaign that never won unseats nobody, whoever is cut off with it" (seed: u32) {
@@ -46,13 +46,13 @@ test "an opening campaign that never won unseats nobody, whoever is cut off with
 
     var simulation = start_on(cluster, scenario)
     simulation.run_before(2s)
-    winners = simulation.outcome.victories.map(victory => victory.leader)
+    winners = simulation.victories.map(victory => victory.leader)
     if winners.has(scenario.first_leader) { continue }
     ballot = simulation.highest_won else continue
 
     simulation.run_to_end()
     expect simulation.system.nodes[ballot.owner].is_leading() and simulation.highest_won == ballot
-    expect simulation.outcome.waiting_clients == 0
+    expect simulation.ending() == :finished
     return
   }
 }
@@ -62,7 +62,7 @@ test "a server that wins after a higher ballot has won gets no commands" {
   scenario = calm([cut(east, 0s), down([1], 0s, 1s)])
   var simulation = start_on(cluster_with(any_row(), any_column()), scenario)
   _ = simulation.run_until(2s)
-  [first, late] = simulation.outcome.victories else panic("each side of the cut elects one")
+  [first, late] = simulation.victories else panic("each side of the cut elects one")
   expect late.leader == 0 and simulation.proposers_of(0) == [first.leader]
 }
 

@@ -17,8 +17,8 @@ fn Simulation.record_commits(edit self, server: Server, first_index: Size) {
     if @withdrawn.swap_remove(command) { continue }
 
     offered_at = @waiting.swap_remove(command) else panic("a log has a command that nobody awaits")
-    @outcome.commits.push(Commit { command, offered_at, at: @now })
-    @outcome.write_messages = @write_messages
+    @commits.push(Commit { command, offered_at, at: @now })
+    @write_messages_at_last_commit = @write_messages
     @rest_client()
   }
 }

@@ -16,9 +16,9 @@ test "after any storm, on any shape of quorum, every log has every command once"
 
   var simulation = start_on(cluster, scenario)
   simulation.run_to_end()
-  expect simulation.outcome.waiting_clients == 0
+  expect simulation.ending() == :finished
 
-  commands = simulation.outcome.commits.map(commit => commit.command)
+  commands = simulation.commits.map(commit => commit.command)
   expect commands.sorted() == List.filled_by(simulation.command_count, n => Int(n))
 
   give_up = simulation.now + 10s
@@ -39,7 +39,7 @@ test "several clients' commands all commit after outages that are long enough to
     outage.until = outage.from + 1ms * rng.between(1000, 5000)
   }
 
-  expect run_on(cluster, scenario).waiting_clients == 0
+  expect run_on(cluster, scenario).ending == :finished
 }
 
 // No real node can be made to disagree, so this changes the record of the leader's log instead.

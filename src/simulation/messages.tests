@@ -48,7 +48,7 @@ test "a commit takes one round trip to the nearest write quorum, and involves no
   outcome = run_on(cluster_with(election, write), calm())
   expect outcome.victories == [Victory { leader: 0, at: election_time }]
   expect waits(outcome) == [election_time + commit_time, commit_time]
-    and outcome.waiting_clients == 0
+    and outcome.ending == :finished
   expect outcome.write_messages == 2 * others * outcome.commits.size
 }
 
@@ -72,7 +72,7 @@ test "a repeated request is answered twice, and each answer arrives twice" {
   delivered = simulation.run_until(3s)
   expect delivered.count(mail => mail.to == 1 and mail.message is :propose(_)) == copies
   expect delivered.count(mail => mail.from == 1 and mail.message is :accepted(_)) == copies * copies
-  expect simulation.outcome.commits.size == 1
+  expect simulation.commits.size == 1
 }
 
 test "repeats from four servers never stand in for a fifth" {
@@ -84,7 +84,7 @@ test "repeats from four servers never stand in for a fifth" {
   expect outcome.victories.size == if from == 0s { 0 } else { 1 }
 
   // The last acceptance from the west takes 2 ms to arrive.
-  expect outcome.commits.all(commit => commit.at <= from + 2ms) and outcome.waiting_clients == 1
+  expect outcome.commits.all(commit => commit.at <= from + 2ms) and outcome.ending == :stalled(1)
 }
 
 test "whoever stops, a run counts just the messages that were sent up to its last commit" (
@@ -103,7 +103,7 @@ test "whoever stops, a run counts just the messages that were sent up to its las
 
   // Nothing is cut or lost, so each message that was sent has arrived or is on its way.
   var replay = start_on(cluster, scenario), arrived = 0
-  while replay.outcome.commits.size < outcome.commits.size {
+  while replay.commits.size < outcome.commits.size {
     if is_write_between_servers(replay.run_next()) { arrived += 1 }
   }
 
@@ -160,11 +160,11 @@ test "within five heartbeat periods of being able to write, a leader catches up"
 
   var simulation = start_on(cluster, busy(edit rng, outages))
   simulation.run_before(until)
-  (commits, commands) = (simulation.outcome.commits.size, simulation.command_count)
+  (commits, commands) = (simulation.commits.size, simulation.command_count)
   simulation.run_before(until + 50ms * 5)
   for command in 0..commands { expect simulation.system.nodes[8].log.has(command) }
 
   // If those had all timed out, the next may spend its first three tries on servers that stopped
   // late.
-  expect simulation.outcome.commits.size > commits or stop_late
+  expect simulation.commits.size > commits or stop_late
 }
