@@ -28,7 +28,12 @@ pub fn servers_named(name: Str, rooms: [Text], machines: [Machine]) -> List<Serv
 }
 
 pub fn Cluster.servers_in(self, room: Room) -> List<Server> {
-  servers_named(@rooms[room], @rooms, @machines) else panic("every room has a server")
+  var servers = List<Server>()
+  for server, machine in @machines {
+    if machine.room == room { servers.push(server) }
+  }
+
+  servers
 }
 
 pub fn Cluster.round_trip(self, from: Server, to: Server) -> Duration {

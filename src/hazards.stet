@@ -4,6 +4,7 @@ import ./formula { Formula, Server, divides, dual, names_only, satisfies }
 import ./overlap { Quorums }
 import ./remainder { limited_to }
 import ./smallest { is_no_worse, smallest_quorum }
+import ./whole_rooms { smallest_in_rooms, those_in }
 
 pub table Hazard | outcome: Str {
   no_writes      | "writes stop"
@@ -23,14 +24,6 @@ pub spec fn causes(
     :no_elections => not satisfies(in_service.difference(failed), quorums.election)
     :lost_write => satisfies(in_service.intersection(failed), quorums.write)
   }
-}
-
-spec fn stands_in(server: Server, rooms: Set<Room>, machines: [Machine]) -> Bool {
-  server < machines.size and rooms.has(machines[server].room)
-}
-
-pub spec fn those_in(rooms: Set<Room>, servers: Set<Server>, machines: [Machine]) -> Set<Server> {
-  servers.filter(server => stands_in(server, rooms, machines))
 }
 
 // The formula that the failed servers satisfy just when they cause the hazard.
@@ -75,21 +68,5 @@ pub fn Hazard.fewest_rooms(
     }
   }
 
-  smallest_quorum(by_room(@trigger(quorums, in_service), machines))
-}
-
-// A formula about whole rooms, which has each server's room in its place.
-fn by_room(formula: Formula, machines: [Machine]) -> Formula {
-  claim every everyone: Set<Server> {
-    every rooms: Set<Room> {
-      if names_only(formula, everyone) {
-        satisfies(rooms, result) == satisfies(those_in(rooms, everyone, machines), formula)
-      }
-    }
-  }
-
-  match formula {
-    :server(server) => :server(machines[server].room)
-    :at_least(needed, parts) => :at_least(needed, parts.map(part => by_room(part, machines)))
-  }
+  smallest_in_rooms(@trigger(quorums, in_service), in_service, machines)
 }
