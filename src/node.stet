@@ -404,8 +404,13 @@ fn Node.send_decisions(edit self, to: Server, first_slot: Slot) {
   if not decisions.is_empty() { @outbox.send(to, :decisions(decisions)) }
 }
 
-// Stops writing to a slot that's been decided, and commits all that has no gap before it.
+// Stops writing to a slot that's been decided.
 fn Node.finish(edit self, slot: Slot, now: Duration) {
   if edit @role is :leading(leadership) { leadership.backlog.note_decision(slot, now) }
+  @extend_log()
+}
+
+// Commits each decided slot that has no gap before it.
+fn Node.extend_log(edit self) {
   while @learner.decided.get(@log.next_slot) is some(proposal) { @log.apply(proposal.entry) }
 }
