@@ -32,7 +32,8 @@
 ### Servers
 - A reply is missing after twice the round trip of the slowest chosen server that hadn't yet replied, and
   at least 1 ms. The request then goes again to the late servers, and to the quickest that can stand in
-  for them. Once everyone is being asked, the wait doubles up to two heartbeat periods, unless that's shorter.
+  for them. Once everyone is being asked, the wait doubles up to two heartbeat periods, but is never less
+  than that time for a missing reply.
 - A server that missed a reply is marked silent until it's heard from again, or until the server that
   asked it restarts or starts a poll.
 - Followers learn of decisions by answering a heartbeat.

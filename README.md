@@ -1,49 +1,17 @@
 # quorums
 
-Tries out quorums of any shape for a consensus log. You write one formula for elections and one for
-writes. The program checks that they always overlap, runs Multi-Paxos on them in a simulated network,
-and reports commit times and which room failures stop progress. It also shows how few failures break a
-design, and for how long.
+This program helps a team choose the quorums for a consensus log whose servers stand in several rooms. A
+quorum is a set of servers that's enough to elect a leader, or to commit a write. You write one formula for
+elections and one for writes, in any shape. The program checks that the two always overlap, and runs
+Multi-Paxos on them in a simulated network. It then tells you how fast commands commit, and which room
+failures stop progress.
 
-`stet build` builds it as tmp/main.
+## Compare a design with a plain majority
 
-## Describe your cluster
+Build the program, and ask for a report on one of the examples. This one is a grid of nine servers in three
+rooms, where a write needs one whole room and an election needs a server from each room.
 
-This is examples/grid.quorums:
-
-    # A grid. A write needs one whole room, and an election needs a server from each room.
-    room east  = e1, e2, e3
-    room west  = w1, w2, w3
-    room annex = a1, a2, a3
-
-    round_trip east  east  = 400us
-    round_trip west  west  = 400us
-    round_trip annex annex = 400us
-    round_trip east  west  = 4ms
-    round_trip east  annex = 20ms
-    round_trip west  annex = 24ms
-
-    election = all(any(east), any(west), any(annex))
-    write    = any(all(east), all(west), all(annex))
-
-A formula is a server, `all(…)`, `any(…)`, `majority(…)` or `at_least(3, …)`, with more formulas in
-the list. **A room's name stands for each of its servers,** so `majority(east, west, annex)` means
-five servers of nine. For two rooms of three, write `majority(any(east), any(west), any(annex))`.
-
-Declare a room before you name it. Give a round trip for each pair of rooms, and for each room that
-has several servers.
-
-## Check it
-
-    $ tmp/main check examples/unsafe.quorums
-    Refused: these two quorums have no server in common, so a new leader could miss a write.
-      election: e1, e2, w1, w2
-      write:    e3, w3, a1, a2, a3
-
-Every command makes this check. It exits with 1 if the formulas are refused, and 2 for other mistakes.
-
-## Compare it with a plain majority
-
+    $ stet build
     $ tmp/main report examples/grid.quorums
     Leader       Quorums   Election  Median commit  p99 commit  Messages per commit
     e1 in east   yours     21.45 ms        0.42 ms     0.44 ms                  4.0
@@ -73,7 +41,46 @@ the leader on the first server of the first room that survives, or that fails. T
 network alone, with no disk writes. "Pause if leader dies" is the median of 51 trials with different
 seeds. Those are fixed, so the same file always gives the same report.
 
-## See how few failures break it
+## Describe your cluster
+
+To try a design of your own, write a file like examples/grid.quorums:
+
+    # A grid. A write needs one whole room, and an election needs a server from each room.
+    room east  = e1, e2, e3
+    room west  = w1, w2, w3
+    room annex = a1, a2, a3
+
+    round_trip east  east  = 400us
+    round_trip west  west  = 400us
+    round_trip annex annex = 400us
+    round_trip east  west  = 4ms
+    round_trip east  annex = 20ms
+    round_trip west  annex = 24ms
+
+    election = all(any(east), any(west), any(annex))
+    write    = any(all(east), all(west), all(annex))
+
+A formula is a server, `all(…)`, `any(…)`, `majority(…)` or `at_least(3, …)`, with more formulas in
+the list. **A room's name stands for each of its servers,** so `majority(east, west, annex)` means
+five servers of nine. For two rooms of three, write `majority(any(east), any(west), any(annex))`.
+
+Declare a room before you name it. Give a round trip for each pair of rooms, and for each room that
+has several servers.
+
+## Check that the formulas overlap
+
+Every election quorum has to share a server with every write quorum. `check` refuses formulas that break this
+rule, and gives an example.
+
+    $ tmp/main check examples/unsafe.quorums
+    Refused: these two quorums have no server in common, so a new leader could miss a write.
+      election: e1, e2, w1, w2
+      write:    e3, w3, a1, a2, a3
+
+The other commands make this check too. Each exits with 1 if the formulas are refused, and with 2 for any
+other mistake.
+
+## See how few failures break a design
 
     $ tmp/main risk examples/grid.quorums
     Outcome          Quorums   Minutes a year  Rooms  Servers  Example
@@ -109,6 +116,9 @@ left, that design's lost write shows `-` in all four columns.
 
 ## Try your own faults
 
+`run` simulates one run, in which clients offer commands for ten seconds. Here the east room is down for three
+of them, and the network loses 1% of the messages.
+
     $ tmp/main run examples/nested.quorums --down east@2s..5s --loss 1
     e1 was elected at 0.004 s.
     w1 was elected at 2.301 s.
@@ -117,26 +127,6 @@ left, that design's lost write shows `-` in all four columns.
     Messages per commit: 6.3.
 
 `run --help` lists the options, which include partitions, repeated messages and more clients.
-
-Every client offers its first command at 0s, so that command's time includes the wait for the first
-leader. The commit times in `report` leave that wait out, since the election has its own column there.
-
-A run finishes as soon as its clients do. It gives up 200 heartbeat periods (10 s in the examples) after
-the latest of `--for` and the ends of the `--down` and `--cut` outages. **It doesn't wait for an outage
-that ends more than an hour after `--for` is up,** or that has no end. A run that gives up still exits
-with 0, and ends with a line such as `Stalled: 1 command still waiting at 20.000 s.`
-
-A run isn't lengthened to reach an outage. Each one that starts as the run ends, or later, is named before
-any `Stalled` line, with the `--down`s first. Raise `--for` to try it.
-
-    Not reached: --down east@1m..2m (the run ended at 9.997 s).
-
-A server campaigns only once a poll shows that an election quorum has lost its leader. The `--leader`'s opening
-campaign skips that, but if it never won, it can't unseat a leader that was elected meanwhile. **A later
-candidate that's cut off mid-campaign still can, when its cut heals.** If no election quorum is left by then,
-the cluster stops. On the grid, `--down e1@0s..1s --cut a2@330ms..5s --down west@3s` stalls in that way.
-
-### Let the clients give up
 
 A client waits as long as it takes, so an outage shows as one slow command. To see how many requests it
 costs, give a `--timeout`:
@@ -149,7 +139,42 @@ costs, give a `--timeout`:
     Messages per commit: 6.3.
     Timed out: 3 commands, the last at 2.321 s.
 
-A command times out if it isn't committed within that time of its first offer, whoever leads. A commit at
+## The fine print of `run`
+
+### Heartbeats and elections
+
+A leader shows that it's alive by sending every other server a heartbeat. The time between two of those is a
+**heartbeat period**, which is 50 ms, or twice the longest round trip between two servers if that's more. It's
+50 ms in all the examples. The wait for a silent leader, and most other waits, are counted in these periods.
+
+**The heartbeat follows the longest round trip, even to a server that no formula names.** That affects `report`
+too. Adding a server that's 150 ms from every room takes the nested example's pause for east from 356 ms to
+1,590 ms.
+
+A run opens with a campaign for election by the `--leader`. After that, a server campaigns only once it has
+polled the others, and found that an election quorum has lost its leader. If the opening campaign never won, it
+can't unseat a leader that was elected meanwhile. **A later candidate that's cut off mid-campaign still can,
+when its cut heals.** If no election quorum is left by then, the cluster stops. On the grid,
+`--down e1@0s..1s --cut a2@330ms..5s --down west@3s` stalls in that way.
+
+Every client offers its first command at 0s, so that command's time includes the wait for the first
+leader. The commit times in `report` leave that wait out, since the election has its own column there.
+
+### When a run ends
+
+A run finishes as soon as its clients do. It gives up 200 heartbeat periods (10 s in the examples) after
+the latest of `--for` and the ends of the `--down` and `--cut` outages. **It doesn't wait for an outage
+that ends more than an hour after `--for` is up,** or that has no end. A run that gives up still exits
+with 0, and ends with a line such as `Stalled: 1 command still waiting at 20.000 s.`
+
+A run isn't lengthened to reach an outage. Each one that starts as the run ends, or later, is named before
+any `Stalled` line, with the `--down`s first. Raise `--for` to try it.
+
+    Not reached: --down east@1m..2m (the run ended at 9.997 s).
+
+### Timeouts
+
+A command times out if it isn't committed within `--timeout` of its first offer, whoever leads. A commit at
 that very moment is in time. The client withdraws the command, rests for `--pause` and goes on. The command
 is left out of the `Committed` line and the commit times, and isn't offered to a later leader. A run whose
 clients have all finished hasn't stalled, even if it never had a leader.
@@ -163,6 +188,8 @@ A leader that hasn't been able to write for 20 heartbeat periods keeps retrying 
 still proposes each new one, and goes back to them all as soon as any is decided.
 
 ## What's proved
+
+`stet prove` shows that each of these holds for every input.
 
 - Formulas are refused exactly when they allow an election quorum and a write quorum with no common
   server. The example is such a pair, with no server to spare (src/overlap.stet).
@@ -185,14 +212,15 @@ still proposes each new one, and goes back to them all as soon as any is decided
   exactly when both kinds of quorum do (src/room_failures.stet).
 - A run's deadline is 200 heartbeat periods after `--for` is up, or after the last outage that ends in the
   hour after that. The period's length, and that the run keeps to the deadline, are only tested
-  (src/simulation.stet).
+  (src/simulation/ending.stet).
 - A run records each command that's offered exactly once: as committed, as timed out or as still waiting
   (src/simulation.stet).
 - No client waits longer than its timeout, or gives up sooner. Without a timeout, none gives up. That the
   wait is measured from the first offer, whoever leads, is only tested (src/simulation.stet).
 - The counts in `risk` are exact, whichever servers are out of service. Rooms and Servers are each the
   fewest whose failure causes the outcome, and the example is the earliest set of that many servers that
-  does. A count is missing only if no failures can cause the outcome (src/hazards.stet, src/smallest.stet).
+  does. A count is missing only if no failures can cause the outcome (src/hazards.stet, src/smallest.stet,
+  src/whole_rooms.stet).
 
 ### Where the proofs stop
 
@@ -212,33 +240,33 @@ show that all three checks work.
 
 ## What's only tested
 
-- Reading the cluster file and the options, including which formula each word stands for, and all
-  that's printed.
-- That a node chooses servers by the right formula and its own round trips, sends each try, and notes
-  the replies. So are its timers, heartbeats and polls, and what a restart forgets.
-- That the simulated network really loses, repeats, delays and cuts off messages as it's asked to.
-- That commands do commit once faults end, and reach every log. This is tried on random formulas
-  under random faults.
-- That a new command goes to the leader, and to none that's been replaced. This is tried under random faults.
-- That a leader's retries don't multiply as an outage goes on, and that it finishes the commands that it has
-  within five heartbeat periods of being able to write, if no message is lost. These are tried on random
-  formulas and outages.
-- That an opening campaign that never won unseats nobody. This is tried on random formulas and cuts.
-- That a run keeps to its deadline, and so outlasts each outage that ends within the hour.
-- That each outage starts before the run ends, or is named as not reached. This is tried on random runs that
-  end with a commit, a timeout or a stall.
-- That a run's commit times, with its timeouts, cover all of each client's wait. This is tried under random
-  faults.
-- That a commit at the last moment is in time, that a timeout that's never reached changes nothing, that
-  a command that timed out before it was proposed stays out of the log, and that the `Stalled` line counts
-  just the commands that are still waiting. These are tried under random faults too.
-- Which failures the report lists, where it puts the leader, and its times. That a row stalls just
-  when the formulas say so, and that a leader without faults waits for just its nearest quorum, are
-  tried on random rooms, distances and formulas. So is that a pause is the median of 51 runs.
-- The minutes in `risk`, and that each figure is in the right row and column. These are compared with
+`stet test --scripts` tries each of these on chosen or random cases, but nothing proves them.
+
+- The cluster file and the options are read correctly, including which formula each word stands for, and the
+  right text is printed.
+- A node chooses servers by the right formula and its own round trips, sends each try, and notes the replies.
+  Its timers, heartbeats and polls work, and a restart forgets what it should.
+- The simulated network really loses, repeats, delays and cuts off messages as it's asked to.
+- Commands do commit once faults end, and reach every log. This is tried on random formulas under random faults.
+- A new command goes to the leader, and to none that's been replaced. This is tried under random faults.
+- A leader's retries don't multiply as an outage goes on. If no message is lost, it finishes the commands that it
+  already has within five heartbeat periods of being able to write. These are tried on random formulas and
+  outages.
+- An opening campaign that never won unseats nobody. This is tried on random formulas and cuts.
+- A run keeps to its deadline, and so outlasts each outage that ends within the hour.
+- Each outage starts before the run ends, or is named as not reached. This is tried on random runs that end with
+  a commit, a timeout or a stall.
+- A run's commit times, with its timeouts, cover all of each client's wait. This is tried under random faults.
+- A commit at the last moment is in time, and a timeout that's never reached changes nothing. A command that
+  timed out before it was proposed stays out of the log, and the `Stalled` line counts just the commands that
+  are still waiting. These are tried under random faults too.
+- The report lists the right failures, puts the leader where it says, and shows the right times. A row stalls
+  just when the formulas say so, a leader without faults waits for just its nearest quorum, and a pause is the
+  median of 51 runs. Those three are tried on random rooms, distances and formulas.
+- The minutes in `risk` are right, and each figure is in the right row and column. These are compared with
   trying every set of failures, on random rooms, formulas, shares and servers out of service.
 
-## Sizes
+## Time and memory
 
 On four cores, a report on nine servers takes under a second: 0.05 s in three rooms, and 0.5 s in nine.
 Nine rooms take 1 to 2 seconds on one core, or with `--max-down 8`. A report on 105 servers in five
@@ -246,8 +274,11 @@ rooms takes 10 to 15 seconds.
 
 Checking a majority of 301 servers takes under a second, and so does rows against columns on a 30 × 30
 grid. The check is exact, so some shapes take exponential time. If both quorums are a whole row and a
-whole column, it takes 2 seconds and 600 MB on 7 × 7, and over 7 GB on 8 × 8. Logs are never compacted,
-so a simulated hour with one client takes 300 to 450 MB, or about 500 MB with `--timeout 1h`.
+whole column, it takes 2 seconds and 600 MB on 7 × 7, and over 7 GB on 8 × 8.
+
+**Memory grows with the commits,** since logs are never compacted. A simulated hour with one client takes 300 to
+450 MB, or about 500 MB with `--timeout 1h`. On the grid, `--clients 1000` takes 1.1 GB for the default ten
+seconds.
 
 While a leader is up but can't write, it keeps every command that has timed out, so a run's time, memory and
 messages grow in proportion to that outage's length. On the grid with twenty clients and `--timeout 100ms`,
